@@ -1,0 +1,31 @@
+// Upright rectangles, for the bounds of ink and the area to redraw.
+
+pub data Rect { min_x: F64, min_y: F64, max_x: F64, max_y: F64 }
+
+// Returns the smallest rectangle that holds both.
+pub fn Rect.union(self, other: Rect) -> Rect {
+  Rect {
+    min_x: min(@min_x, other.min_x),
+    min_y: min(@min_y, other.min_y),
+    max_x: max(@max_x, other.max_x),
+    max_y: max(@max_y, other.max_y),
+  }
+}
+
+// Moves each side outward by the margin.
+pub fn Rect.grown(self, margin: F64) -> Rect {
+  Rect {
+    min_x: @min_x - margin,
+    min_y: @min_y - margin,
+    max_x: @max_x + margin,
+    max_y: @max_y + margin,
+  }
+}
+
+// Rectangles that share only an edge or a corner overlap too.
+pub fn Rect.overlaps(self, other: Rect) -> Bool {
+  @min_x <= other.max_x
+    and other.min_x <= @max_x
+    and @min_y <= other.max_y
+    and other.min_y <= @max_y
+}

@@ -1,0 +1,75 @@
+// Strokes and their points, as callers supply them.
+import vectors { vec2 }
+import ./rect { Rect }
+import ./shape { Disc, Shape }
+
+// No coordinate, width or radius may be larger than this. Further out, an F64 is too coarse to
+// place a cut to within a thousandth of a unit, and a swipe could miss the ink on its path.
+pub const max_coordinate = 1e12
+
+// What a caller keeps with each point, such as a time or a tilt.
+pub trait PointData: Copy + Owned + Equal {
+  // Returns the data for a new point, the fraction t of the way to the next one.
+  blend(self, next: Self, t: F64) -> Self
+}
+
+// For points that have nothing but a position, a width and a pressure.
+pub data NoData {}
+
+pub NoData is PointData {
+  fn blend(self, _next: NoData, _t: F64) -> NoData { NoData {} }
+}
+
+// The width is that of the ink as it's drawn here, with any effect of pressure already applied.
+pub data Point<Data: PointData> { x: F64, y: F64, width: F64, pressure: F64 = 1.0, data: Data }
+
+// Each case holds the index of the first point that's wrong.
+pub type InvalidStroke = no_points | position(Int) | width(Int) | pressure(Int)
+
+pub InvalidStroke is Shown {
+  fn text(self) -> Text {
+    match self {
+      :no_points => "a stroke needs at least one point"
+      :position(index) => "point {index}'s x and y must be from -1e12 to 1e12"
+      :width(index) => "point {index}'s width must be from 0 to 1e12"
+      :pressure(index) => "point {index}'s pressure must be finite"
+    }
+  }
+}
+
+// A stroke, or a piece of one. Copies share their points, so a list of strokes is cheap to copy.
+pub type Stroke<Id: Equal + Copy + Owned, Data: PointData> {
+  pub readonly id: Id,
+  pub is_locked: Bool,
+  samples: Frozen<List<Point<Data>>>,
+  internal shape: Frozen<Shape>,
+}
+
+pub fn Stroke.new(
+  take id: Id,
+  take points: List<Point<Data>>,
+  is_locked: Bool = false,
+) -> Stroke<Id, Data> fails InvalidStroke {
+  if points.is_empty() { fail InvalidStroke.no_points }
+  for index, point in points {
+    if not is_position(point.x, point.y) { fail InvalidStroke.position(index) }
+    if not (0.0 <= point.width <= max_coordinate) { fail InvalidStroke.width(index) }
+    if not point.pressure.is_finite() { fail InvalidStroke.pressure(index) }
+  }
+
+  shape = Shape.new(points.map(point => disc_of(point)))
+  Stroke { id, is_locked, samples: Frozen.of(points), shape: Frozen.of(shape) }
+}
+
+pub fn Stroke.points(self) -> [Point<Data>] { @samples.value }
+
+// Returns the smallest rectangle that holds all of the stroke's ink.
+pub fn Stroke.bounds(self) -> Rect { @shape.bounds }
+
+pub fn is_position(x: F64, y: F64) -> Bool {
+  x.abs() <= max_coordinate and y.abs() <= max_coordinate
+}
+
+fn disc_of<Data: PointData>(point: Point<Data>) -> Disc {
+  Disc { center: vec2(point.x, point.y), radius: point.width / 2.0 }
+}
