@@ -14,6 +14,15 @@ pub fn Disc.bounds(self) -> Rect {
   Rect { min_x: @center.x, min_y: @center.y, max_x: @center.x, max_y: @center.y }.grown(@radius)
 }
 
+// Returns the disc that's the fraction t of the way to the next.
+pub fn Disc.mix(self, next: Disc, t: F64) -> Disc {
+  Disc { center: @center.mix(next.center, t), radius: @radius + (next.radius - @radius) * t }
+}
+
+// A stretch of a stroke, between two positions. A position counts points, so 2.5 is halfway from
+// the point with index 2 to the next.
+pub data Span { start: F64, end: F64 }
+
 pub type Shape { discs: List<Disc>, pub readonly bounds: Rect }
 
 pub fn Shape.new(take discs: List<Disc>) -> Shape {
@@ -22,4 +31,11 @@ pub fn Shape.new(take discs: List<Disc>) -> Shape {
   var bounds = discs[0].bounds()
   for disc in discs { bounds = bounds.union(disc.bounds()) }
   Shape { discs, bounds }
+}
+
+// A dot counts as one segment, from its only point to itself.
+pub fn Shape.segment_count(self) -> Int { max(@discs.size - 1, 1) }
+
+pub fn Shape.segment(self, index: Int) -> (Disc, Disc) {
+  (@discs[index], @discs[min(index + 1, @discs.size - 1)])
 }

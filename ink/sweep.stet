@@ -1,0 +1,78 @@
+// Finds the ink that an eraser touches as it moves in a straight line.
+import ./rect { Rect }
+import ./shape { Disc, Shape, Span, Vec }
+
+// An overlap of less than this share of the eraser's radius is only rounding. A cut end rests
+// against the eraser's edge, and going over the same path again mustn't count as touching it.
+const least_overlap = 1e-6
+
+// Each step at least halves what's left to go, so this is more than an F64 can make use of.
+const max_steps = 100
+
+// The ground that a round eraser covers between two samples, which may be the same.
+pub data Sweep { start: Vec, end: Vec, radius: F64 }
+
+// How far a disc is outside a sweep, which is negative if they overlap, and which way is out.
+data Clearance { gap: F64, outward: Vec }
+
+pub fn Sweep.bounds(self) -> Rect {
+  Disc { center: @start, radius: @radius }.bounds()
+    .union(Disc { center: @end, radius: @radius }.bounds())
+}
+
+// Returns the stretches of a stroke whose ink the sweep overlaps, in order.
+pub fn Sweep.touches(self, shape: Shape) -> List<Span> {
+  var spans = List<Span>()
+  if not @bounds().overlaps(shape.bounds) { return spans }
+  for index in 0..shape.segment_count() {
+    (first, second) = shape.segment(index)
+    part = @touched_part(first, second) else continue
+    spans.push(Span { start: F64(index) + part.start, end: F64(index) + part.end })
+  }
+
+  spans
+}
+
+// Returns the touched part of one segment, as fractions of it. The gap is a convex function of the
+// fraction, so there's at most one such part, and its middle is at least half as deep as any of it.
+fn Sweep.touched_part(self, first: Disc, second: Disc) -> Span? {
+  start = try @first_contact(first, second)
+  end = 1.0 - try @first_contact(second, first)
+  depth = -@clearance(first.mix(second, (start + end) / 2.0)).gap
+  if start <= end and depth > @radius * least_overlap { Span { start, end } } else { none }
+}
+
+// Slides a disc along a segment, and returns the fraction at which it first meets the sweep.
+//
+// This is Newton's method, which can't step over the root of a convex function. Solving the
+// quadratics instead would need special cases for dots, parallel lines and steep tapers.
+fn Sweep.first_contact(self, first: Disc, second: Disc) -> F64? {
+  var t = 0.0
+  for _ in 0..max_steps {
+    clearance = @clearance(first.mix(second, t))
+    if clearance.gap <= 0.0 { break }
+    closing = second.radius - first.radius - clearance.outward.dot(second.center - first.center)
+    if closing <= 0.0 { return none }
+    next = t + clearance.gap / closing
+    if next > 1.0 { return none }
+    if next == t { break }
+    t = next
+  }
+
+  t
+}
+
+fn Sweep.clearance(self, disc: Disc) -> Clearance {
+  course = @end - @start
+  offset = disc.center - @start
+  along = offset.dot(course)
+  away = if along <= 0.0 {
+    offset
+  } else if along >= course.length_squared() {
+    disc.center - @end
+  } else {
+    course.perpendicular() * (course.cross(offset) / course.length_squared())
+  }
+
+  Clearance { gap: away.length() - @radius - disc.radius, outward: away.normalize_or_zero() }
+}
