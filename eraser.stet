@@ -1,7 +1,11 @@
 // Sweeps an eraser across pen strokes.
+//
+// Start a Gesture when the eraser goes down, give it each position, and finish it when the eraser
+// is lifted. If you already have the whole path, call `erase`.
 
 pub module
 
+import ./ink/gesture
 import ./ink/rect
 import ./ink/stroke
 
@@ -11,3 +15,20 @@ pub type Point<Data: PointData> = stroke.Point<Data>
 pub type Stroke<Id: Equal + Copy + Owned, Data: PointData> = stroke.Stroke<Id, Data>
 pub type InvalidStroke = stroke.InvalidStroke
 pub type Rect = rect.Rect
+
+pub type Mode = gesture.Mode
+pub type Eraser = gesture.Eraser
+pub type InvalidEraser = gesture.InvalidEraser
+pub type Gesture<Id: Equal + Copy + Owned, Data: PointData> = gesture.Gesture<Id, Data>
+pub type Erasure<Id: Equal + Copy + Owned, Data: PointData> = gesture.Erasure<Id, Data>
+
+// Makes a whole gesture, along a path of (x, y) positions.
+pub fn erase<Id: Equal + Copy + Owned, Data: PointData>(
+  take strokes: List<Stroke<Id, Data>>,
+  eraser: Eraser,
+  path: [(F64, F64)],
+) -> Erasure<Id, Data> fails InvalidEraser {
+  var movement = Gesture<Id, Data>.new(strokes, eraser)
+  for (x, y) in path { _ = movement.move_to(x, y) }
+  movement.finish()
+}

@@ -29,3 +29,8 @@ pub fn Rect.overlaps(self, other: Rect) -> Bool {
     and @min_y <= other.max_y
     and other.min_y <= @max_y
 }
+
+// Makes an area, which may be none so far, large enough to hold another.
+pub fn include(edit area: Rect?, more: Rect) {
+  area = if area is some(so_far) { so_far.union(more) } else { more }
+}
