@@ -5,6 +5,7 @@
 
 pub module
 
+import ./ink/change
 import ./ink/gesture
 import ./ink/rect
 import ./ink/stroke
@@ -21,6 +22,10 @@ pub type Eraser = gesture.Eraser
 pub type InvalidEraser = gesture.InvalidEraser
 pub type Gesture<Id: Equal + Copy + Owned, Data: PointData> = gesture.Gesture<Id, Data>
 pub type Erasure<Id: Equal + Copy + Owned, Data: PointData> = gesture.Erasure<Id, Data>
+
+pub type Change<Id: Equal + Copy + Owned, Data: PointData> = change.Change<Id, Data>
+pub type Replacement<Id: Equal + Copy + Owned, Data: PointData> = change.Replacement<Id, Data>
+pub type StaleChange = change.StaleChange
 
 // Makes a whole gesture, along a path of (x, y) positions.
 pub fn erase<Id: Equal + Copy + Owned, Data: PointData>(

@@ -1,5 +1,6 @@
 // Follows an eraser from when it's put down until it's lifted.
 import vectors { vec2 }
+import ./change { Change, Replacement }
 import ./rect { Rect, include }
 import ./shape { Vec }
 import ./stroke { PointData, Stroke, is_position, max_coordinate }
@@ -28,6 +29,8 @@ pub data Erasure<Id: Equal + Copy + Owned, Data: PointData> {
   strokes: List<Stroke<Id, Data>>,
   // Holds all the ink that was removed, and is none if there wasn't any.
   redraw: Rect?,
+  // Turns the strokes that the gesture began with into those that survive, and back.
+  change: Change<Id, Data>,
 }
 
 // One movement of the eraser, from when it's put down until it's lifted.
@@ -72,5 +75,16 @@ pub fn Gesture.finish(self) -> Erasure<Id, Data> {
     if not @erased.has(index) { survivors.push(stroke) }
   }
 
-  Erasure { strokes: survivors, redraw: @redraw }
+  Erasure { strokes: survivors, redraw: @redraw, change: @change() }
+}
+
+fn Gesture.change(self) -> Change<Id, Data> {
+  var replacements = List<Replacement<Id, Data>>(), done = 0
+  for index, stroke in @originals {
+    if not @erased.has(index) { continue }
+    replacements.push(Replacement { kept_before: index - done, removed: [stroke], added: [] })
+    done = index + 1
+  }
+
+  Change { replacements, kept_after: @originals.size - done, redraw: @redraw }
 }

@@ -66,6 +66,29 @@ pub fn Stroke.points(self) -> [Point<Data>] { @samples.value }
 // Returns the smallest rectangle that holds all of the stroke's ink.
 pub fn Stroke.bounds(self) -> Rect { @shape.bounds }
 
+// Whether two strokes have the same id, lock and points.
+pub fn Stroke.is_same_as(self, other: Stroke<Id, Data>) -> Bool {
+  if not is_same(@id, other.id) or @is_locked != other.is_locked { return false }
+  if @points().size != other.points().size { return false }
+  for index, point in @points() {
+    if not point.is_same_as(other.points()[index]) { return false }
+  }
+
+  true
+}
+
+fn Point.is_same_as(self, other: Point<Data>) -> Bool {
+  is_same(@x, other.x)
+    and is_same(@y, other.y)
+    and is_same(@width, other.width)
+    and is_same(@pressure, other.pressure)
+    and is_same(@data, other.data)
+}
+
+// A caller's data may hold a NaN, as for a tilt that the pen didn't report. Then it isn't equal to
+// itself, and with a plain `==` its stroke could never be undone.
+fn is_same<T: Equal>(a: T, b: T) -> Bool { a == b or (a != a and b != b) }
+
 pub fn is_position(x: F64, y: F64) -> Bool {
   x.abs() <= max_coordinate and y.abs() <= max_coordinate
 }

@@ -1,0 +1,90 @@
+import eraser { Eraser, Point, PointData, StaleChange, Stroke, erase }
+import ./drawing { Line, described, line }
+
+const whole = Eraser { mode: :whole, radius: 2.0 }
+const across_the_top: List<(F64, F64)> = [(-50.0, 0.0), (50.0, 0.0)]
+
+// A swipe across the top touches b and d.
+fn page() -> List<Line> {
+  [
+    line("a", [(0.0, 20.0), (0.0, 30.0)]),
+    line("b", [(10.0, 0.0), (10.0, 30.0)]),
+    line("c", [(20.0, 20.0), (20.0, 30.0)]),
+    line("d", [(30.0, 0.0), (30.0, 30.0)]),
+    line("e", [(40.0, 20.0), (40.0, 30.0)]),
+  ]
+}
+
+test "one change does, undoes and redoes a whole gesture" {
+  erasure = erase(page(), whole, across_the_top)
+  expect erasure.change.redraw == erasure.redraw and not erasure.change.is_empty()
+  var strokes = page()
+  for _ in 0..2 {
+    erasure.change.apply(edit strokes)
+    expect described(strokes) == described(erasure.strokes)
+    erasure.change.undo(edit strokes)
+    expect described(strokes) == described(page())
+  }
+}
+
+test "a change holds only the strokes that were touched" {
+  change = erase(page(), whole, across_the_top).change
+  expect change.replacements.map(step => (step.kept_before, step.removed[0].id))
+    == [(1, "b"), (1, "d")]
+  expect change.kept_after == 1
+  expect erase(page(), whole, [(500.0, 0.0)]).change.is_empty()
+}
+
+test "a change can't be made twice, or undone twice" {
+  change = erase(page(), whole, across_the_top).change
+  var strokes = page()
+  expect change.undo(edit strokes) fails StaleChange {}
+  change.apply(edit strokes)
+  expect change.apply(edit strokes) fails StaleChange {}
+}
+
+type LaterWork = moved | locked | renamed | added | deleted
+
+test "a change that would overwrite later work is refused, and alters nothing" {
+  change = erase(page(), whole, across_the_top).change
+  var strokes = page()
+  match each(LaterWork.all) {
+    :moved => strokes[3] = line("d", [(30.0, 0.0), (31.0, 30.0)])
+    :locked => strokes[3].is_locked = true
+    :renamed => strokes[3] = line("z", [(30.0, 0.0), (30.0, 30.0)])
+    :added => strokes.push(line("f", [(0.0, 0.0)]))
+    :deleted => strokes.truncate(3)
+  }
+
+  before = described(strokes)
+  expect change.apply(edit strokes) fails StaleChange {}
+  expect described(strokes) == before
+}
+
+test "an undo keeps later edits to other strokes" {
+  erasure = erase(page(), whole, across_the_top)
+  var strokes = erasure.strokes
+  strokes[0].is_locked = true
+  erasure.change.undo(edit strokes)
+  expect described(strokes) == described(page()) and strokes[0].is_locked
+}
+
+data Tilt { degrees: F64 }
+
+Tilt is PointData {
+  fn blend(self, next: Tilt, t: F64) -> Tilt {
+    Tilt { degrees: @degrees + (next.degrees - @degrees) * t }
+  }
+}
+
+fn tilted(degrees: F64) -> List<Stroke<Int, Tilt>> {
+  [Stroke<Int, Tilt>.new(1, [Point { x: 0.0, y: 0.0, width: 1.0, data: Tilt { degrees } }])]
+}
+
+test "a NaN in a point's data doesn't make a change stale, but other data does" {
+  change = erase(tilted(F64.nan()), whole, across_the_top).change
+  var other = tilted(45.0), same = tilted(F64.nan())
+  expect change.apply(edit other) fails StaleChange {}
+  change.apply(edit same)
+  expect same.is_empty()
+}
