@@ -20,3 +20,7 @@
 6. Nothing changes outside the area that I'm told to redraw.
 
 ## Other rules
+- An overlap of less than about a millionth of the eraser's radius isn't a touch, so going over the
+  same path again erases nothing more.
+- A cut end stops where its round cap just clears the eraser.
+- A gesture's first position erases on the spot, so a tap works. A refused position changes nothing.

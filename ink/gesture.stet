@@ -2,12 +2,15 @@
 import vectors { vec2 }
 import ./change { Change, Replacement }
 import ./rect { Rect, include }
-import ./shape { Vec }
+import ./shape { Span, Vec }
+import ./spans { split }
 import ./stroke { PointData, Stroke, is_position, max_coordinate }
 import ./sweep { Sweep }
 
 // What goes when the eraser touches a stroke.
-pub type Mode = whole
+pub type Mode =
+  | whole  // All of the stroke.
+  | cut    // Only the part that's touched.
 
 // A round eraser. Its radius is in the same units as the strokes.
 pub data Eraser { mode: Mode, radius: F64 }
@@ -37,7 +40,9 @@ pub data Erasure<Id: Equal + Copy + Owned, Data: PointData> {
 pub type Gesture<Id: Equal + Copy + Owned, Data: PointData> {
   eraser: Eraser,
   originals: List<Stroke<Id, Data>>,
-  erased: Set<Int> = Set(),
+  // What's left of each stroke that's been touched, by its index. Pieces are only ever cut from an
+  // original, so rounding doesn't build up over many small moves.
+  remains: Map<Int, List<Span>> = Map(),
   last_position: Vec? = none,
   // Holds all the ink that's been removed so far.
   pub readonly redraw: Rect? = none,
@@ -59,32 +64,53 @@ pub fn Gesture.move_to(edit self, x: F64, y: F64) -> Rect? fails InvalidEraser {
   @last_position = position
 
   var changed: Rect? = none
-  for index, stroke in @originals {
-    if stroke.is_locked or @erased.has(index) or sweep.touches(stroke.shape).is_empty() { continue }
-    @erased.add(index)
-    include(edit changed, stroke.bounds())
+  for index in 0..@originals.size {
+    if @erase_from(index, sweep) is some(area) { include(edit changed, area) }
   }
 
   if changed is some(area) { include(edit @redraw, area) }
   changed
 }
 
-pub fn Gesture.finish(self) -> Erasure<Id, Data> {
-  var survivors = List<Stroke<Id, Data>>()
-  for index, stroke in @originals {
-    if not @erased.has(index) { survivors.push(stroke) }
-  }
+// Sweeps one stroke, and returns the bounds of the ink that it lost.
+fn Gesture.erase_from(edit self, index: Int, sweep: Sweep) -> Rect? {
+  stroke = @originals[index]
+  if stroke.is_locked { return none }
+  touches = sweep.touches(stroke.shape)
+  if touches.is_empty() { return none }
 
-  Erasure { strokes: survivors, redraw: @redraw, change: @change() }
+  before: List<Span> = @remains.get(index) else [stroke.shape.extent()]
+  parts = split(before, touches, (touch, stretch) => @widened(touch, stretch))
+  if parts.lost.is_empty() { return none }
+
+  var area: Rect? = none
+  for span in parts.lost { include(edit area, stroke.shape.bounds_of(span)) }
+  @remains[index] = parts.kept
+  area
 }
 
-fn Gesture.change(self) -> Change<Id, Data> {
-  var replacements = List<Replacement<Id, Data>>(), done = 0
+// Returns the part of an unbroken stretch of ink that goes with a touch.
+fn Gesture.widened(self, touch: Span, stretch: Span) -> Span {
+  match @eraser.mode {
+    :whole => stretch
+    :cut => touch
+  }
+}
+
+pub fn Gesture.finish(self) -> Erasure<Id, Data> {
+  var survivors = List<Stroke<Id, Data>>(), replacements = List<Replacement<Id, Data>>(), kept = 0
   for index, stroke in @originals {
-    if not @erased.has(index) { continue }
-    replacements.push(Replacement { kept_before: index - done, removed: [stroke], added: [] })
-    done = index + 1
+    if @remains.get(index) is some(spans) {
+      pieces = spans.map(span => stroke.piece(span))
+      survivors.extend(pieces)
+      replacements.push(Replacement { kept_before: kept, removed: [stroke], added: pieces })
+      kept = 0
+    } else {
+      survivors.push(stroke)
+      kept += 1
+    }
   }
 
-  Change { replacements, kept_after: @originals.size - done, redraw: @redraw }
+  change = Change { replacements, kept_after: kept, redraw: @redraw }
+  Erasure { strokes: survivors, redraw: @redraw, change }
 }

@@ -23,6 +23,15 @@ pub fn Disc.mix(self, next: Disc, t: F64) -> Disc {
 // the point with index 2 to the next.
 pub data Span { start: F64, end: F64 }
 
+// Splits a position into the index of a point, and the fraction of the way from it to the next.
+pub fn locate(position: F64) -> (Int, F64) {
+  whole = position.floor()
+  (whole.to_int() else panic("a position lies on its stroke"), position - whole)
+}
+
+// Returns the range of indexes of the points that lie strictly inside the span.
+pub fn Span.inner_points(self) -> (Int, Int) { (locate(@start).0 + 1, locate(@end.ceil()).0) }
+
 pub type Shape { discs: List<Disc>, pub readonly bounds: Rect }
 
 pub fn Shape.new(take discs: List<Disc>) -> Shape {
@@ -38,4 +47,22 @@ pub fn Shape.segment_count(self) -> Int { max(@discs.size - 1, 1) }
 
 pub fn Shape.segment(self, index: Int) -> (Disc, Disc) {
   (@discs[index], @discs[min(index + 1, @discs.size - 1)])
+}
+
+// Returns the span from one end of the stroke to the other.
+pub fn Shape.extent(self) -> Span { Span { start: 0.0, end: F64(@segment_count()) } }
+
+// Returns the smallest rectangle that holds a span's ink.
+pub fn Shape.bounds_of(self, span: Span) -> Rect {
+  var bounds = @disc_at(span.start).bounds().union(@disc_at(span.end).bounds())
+  (first, after) = span.inner_points()
+  for index in first..after { bounds = bounds.union(@discs[index].bounds()) }
+  bounds
+}
+
+fn Shape.disc_at(self, position: F64) -> Disc {
+  (index, t) = locate(position)
+  if t == 0.0 { return @discs[min(index, @discs.size - 1)] }
+  (first, second) = @segment(index)
+  first.mix(second, t)
 }

@@ -1,7 +1,7 @@
 // Strokes and their points, as callers supply them.
 import vectors { vec2 }
 import ./rect { Rect }
-import ./shape { Disc, Shape }
+import ./shape { Disc, Shape, Span, locate }
 
 // No coordinate, width or radius may be larger than this. Further out, an F64 is too coarse to
 // place a cut to within a thousandth of a unit, and a swipe could miss the ink on its path.
@@ -57,6 +57,14 @@ pub fn Stroke.new(
     if not point.pressure.is_finite() { fail InvalidStroke.pressure(index) }
   }
 
+  Stroke<Id, Data>.of_valid(id, points, is_locked)
+}
+
+fn Stroke.of_valid(
+  take id: Id,
+  take points: List<Point<Data>>,
+  is_locked: Bool,
+) -> Stroke<Id, Data> {
   shape = Shape.new(points.map(point => disc_of(point)))
   Stroke { id, is_locked, samples: Frozen.of(points), shape: Frozen.of(shape) }
 }
@@ -65,6 +73,34 @@ pub fn Stroke.points(self) -> [Point<Data>] { @samples.value }
 
 // Returns the smallest rectangle that holds all of the stroke's ink.
 pub fn Stroke.bounds(self) -> Rect { @shape.bounds }
+
+// Cuts out a span. The stroke's own points are kept as they are, and only a new end is
+// interpolated.
+internal fn Stroke.piece(self, span: Span) -> Stroke<Id, Data> {
+  (first, after) = span.inner_points()
+  var points: List<Point<Data>> = [@point_at(span.start)]
+  points.extend(@points()[first..after])
+  points.push(@point_at(span.end))
+  Stroke<Id, Data>.of_valid(@id, points, @is_locked)
+}
+
+fn Stroke.point_at(self, position: F64) -> Point<Data> {
+  (index, t) = locate(position)
+  point = @points()[index]
+  if t == 0.0 { return point }
+  next = @points()[index + 1]
+  Point {
+    x: between(point.x, next.x, t),
+    y: between(point.y, next.y, t),
+    width: between(point.width, next.width, t),
+    pressure: between(point.pressure, next.pressure, t),
+    data: point.data.blend(next.data, t),
+  }
+}
+
+// The clamp keeps rounding from carrying a value past its neighbors, so that a piece's points are
+// always ones that `Stroke.new` would accept when they're loaded again.
+fn between(a: F64, b: F64, t: F64) -> F64 { (a + (b - a) * t).clamp(min(a, b), max(a, b)) }
 
 // Whether two strokes have the same id, lock and points.
 pub fn Stroke.is_same_as(self, other: Stroke<Id, Data>) -> Bool {
