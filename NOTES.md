@@ -24,3 +24,4 @@
   same path again erases nothing more.
 - A cut end stops where its round cap just clears the eraser.
 - A gesture's first position erases on the spot, so a tap works. A refused position changes nothing.
+- A stroke that wasn't touched is never a crumb, however small it is.

@@ -12,15 +12,22 @@ pub type Mode =
   | whole  // All of the stroke.
   | cut    // Only the part that's touched.
 
-// A round eraser. Its radius is in the same units as the strokes.
-pub data Eraser { mode: Mode, radius: F64 }
+// A round eraser. Its sizes are in the same units as the strokes.
+pub data Eraser {
+  mode: Mode,
+  radius: F64,
+  // A leftover piece is dropped if its center line is no longer than this. The default is half of
+  // its stroke's greatest width, and 0 keeps every piece that has any length.
+  crumb_length: F64? = none,
+}
 
-pub type InvalidEraser = radius | position
+pub type InvalidEraser = radius | crumb_length | position
 
 pub InvalidEraser is Shown {
   fn text(self) -> Text {
     match self {
       :radius => "the eraser's radius must be over 0 and at most 1e12"
+      :crumb_length => "the eraser's crumb_length must be 0 or more"
       :position => "the eraser's x and y must be from -1e12 to 1e12"
     }
   }
@@ -52,6 +59,7 @@ pub type Gesture<Id: Equal + Copy + Owned, Data: PointData> {
 pub fn Gesture.new(take originals: List<Stroke<Id, Data>>, eraser: Eraser) -> Gesture<Id, Data>
     fails InvalidEraser {
   if not (0.0 < eraser.radius <= max_coordinate) { fail InvalidEraser.radius }
+  if eraser.crumb_length is some(length) and not (length >= 0.0) { fail InvalidEraser.crumb_length }
   Gesture { eraser, originals }
 }
 
@@ -80,8 +88,13 @@ fn Gesture.erase_from(edit self, index: Int, sweep: Sweep) -> Rect? {
   if touches.is_empty() { return none }
 
   before: List<Span> = @remains.get(index) else [stroke.shape.extent()]
-  parts = split(before, touches, (touch, stretch) => @widened(touch, stretch))
+  var parts = split(before, touches, (touch, stretch) => @widened(touch, stretch))
   if parts.lost.is_empty() { return none }
+
+  // The limit is the same all along a stroke. If it went by each piece's own width, part of a crumb
+  // might not be one, and what's left would depend on the order of the cuts.
+  crumb_length = @eraser.crumb_length else stroke.shape.greatest_radius
+  parts.drop_where(span => stroke.shape.length_of(span) <= crumb_length)
 
   var area: Rect? = none
   for span in parts.lost { include(edit area, stroke.shape.bounds_of(span)) }

@@ -32,14 +32,28 @@ pub fn locate(position: F64) -> (Int, F64) {
 // Returns the range of indexes of the points that lie strictly inside the span.
 pub fn Span.inner_points(self) -> (Int, Int) { (locate(@start).0 + 1, locate(@end.ceil()).0) }
 
-pub type Shape { discs: List<Disc>, pub readonly bounds: Rect }
+pub type Shape {
+  discs: List<Disc>,
+  // The length of the center line up to each disc.
+  distances: List<F64>,
+  pub readonly bounds: Rect,
+  pub readonly greatest_radius: F64,
+}
 
 pub fn Shape.new(take discs: List<Disc>) -> Shape {
   require not discs.is_empty()
 
-  var bounds = discs[0].bounds()
-  for disc in discs { bounds = bounds.union(disc.bounds()) }
-  Shape { discs, bounds }
+  var bounds = discs[0].bounds(), greatest_radius = 0.0
+  var distances = List<F64>(), distance = 0.0, previous = discs[0].center
+  for disc in discs {
+    bounds = bounds.union(disc.bounds())
+    greatest_radius = max(greatest_radius, disc.radius)
+    distance += (disc.center - previous).length()
+    distances.push(distance)
+    previous = disc.center
+  }
+
+  Shape { discs, distances, bounds, greatest_radius }
 }
 
 // A dot counts as one segment, from its only point to itself.
@@ -58,6 +72,17 @@ pub fn Shape.bounds_of(self, span: Span) -> Rect {
   (first, after) = span.inner_points()
   for index in first..after { bounds = bounds.union(@discs[index].bounds()) }
   bounds
+}
+
+// Returns the length of a span's center line.
+pub fn Shape.length_of(self, span: Span) -> F64 {
+  @distance_at(span.end) - @distance_at(span.start)
+}
+
+fn Shape.distance_at(self, position: F64) -> F64 {
+  (index, t) = locate(position)
+  if index >= @distances.size - 1 { return @distances[@distances.size - 1] }
+  @distances[index] + (@distances[index + 1] - @distances[index]) * t
 }
 
 fn Shape.disc_at(self, position: F64) -> Disc {

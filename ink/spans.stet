@@ -29,3 +29,9 @@ pub fn split(spans: [Span], touches: [Span], widen: fn(Span, Span) -> Span) -> S
 
   Split { kept, lost }
 }
+
+// Moves some of the spans that were kept to those that were lost.
+pub fn Split.drop_where(edit self, is_dropped: fn(Span) -> Bool) {
+  @lost.append(@kept.filter(is_dropped))
+  @kept.retain(span => not is_dropped(span))
+}

@@ -1,0 +1,44 @@
+import eraser { Eraser, erase }
+import ./drawing { Line, described, line }
+
+const cut = Eraser { mode: :cut, radius: 4.0 }
+
+fn rule() -> List<Line> { [line("a", [(0.0, 0.0), (64.0, 0.0)])] }
+
+test "by default, a crumb is no longer than half of the stroke's width" {
+  expect described(erase(rule(), cut, [(6.0, 0.0)]).strokes) == "a 11,0 64,0"
+  expect described(erase(rule(), cut, [(6.1, 0.0)]).strokes) == "a 0,0 1.1,0; a 11.1,0 64,0"
+}
+
+test "a crumb between two cuts goes too" {
+  there_and_back: List<(F64, F64)> = [(20.0, 0.0), (20.0, 50.0), (30.5, 50.0), (30.5, 0.0)]
+  expect described(erase(rule(), cut, there_and_back).strokes) == "a 0,0 15,0; a 35.5,0 64,0"
+}
+
+test "the caller can say how long a crumb is, and the redraw holds it" {
+  erasure = erase(rule(), Eraser { ..cut, crumb_length: 20.0 }, [(24.0, 0.0)])
+  expect described(erasure.strokes) == "a 29,0 64,0" and erasure.redraw?.min_x == -1.0
+
+  keep_all = Eraser { ..cut, crumb_length: 0.0 }
+  expect described(erase(rule(), keep_all, [(5.1, 0.0)]).strokes) == "a 0,0 0.1,0; a 10.1,0 64,0"
+}
+
+test "a piece is measured along its line, and not from end to end" {
+  hook = line("a", [(0.0, 0.0), (0.0, 9.0), (0.5, 0.0), (64.0, 0.0)])
+  pieces = erase([hook], Eraser { ..cut, crumb_length: 10.0 }, [(6.0, 0.0)]).strokes
+  expect described(pieces) == "a 0,0 0,9 0.5,0 1,0; a 11,0 64,0"
+}
+
+test "a dot or a short stroke that wasn't touched is never a crumb" {
+  page = rule() + [line("dot", [(36.0, 4.0)]), line("tick", [(28.0, 4.0), (28.1, 4.0)])]
+  erasure = erase(page, Eraser { ..cut, crumb_length: 5.0 }, [(32.0, 0.0)])
+  expect described(erasure.strokes) == "a 0,0 27,0; a 37,0 64,0; dot 36,4; tick 28,4 28.1,4"
+}
+
+test "a crumb's length can't be negative" {
+  expect erase(
+    rule(),
+    Eraser { ..cut, crumb_length: each(-1.0, F64.nan()) },
+    [],
+  ) fails :crumb_length
+}
