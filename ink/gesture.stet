@@ -110,6 +110,26 @@ fn Gesture.widened(self, touch: Span, stretch: Span) -> Span {
   }
 }
 
+// Returns what to draw in an area while the gesture is under way: the strokes and pieces whose
+// bounds overlap it, in drawing order.
+pub fn Gesture.strokes_in(self, area: Rect) -> List<Stroke<Id, Data>> {
+  var found = List<Stroke<Id, Data>>()
+  for index, stroke in @originals {
+    if not stroke.bounds().overlaps(area) { continue }
+    if @remains.get(index) is some(spans) {
+      for span in spans {
+        if stroke.shape.bounds_of(span).overlaps(area) { found.push(stroke.piece(span)) }
+      }
+    } else {
+      found.push(stroke)
+    }
+  }
+
+  found
+}
+
+// Returns all that the gesture has done. To cancel a gesture instead, drop it, and redraw its
+// `redraw` from the strokes that it began with.
 pub fn Gesture.finish(self) -> Erasure<Id, Data> {
   var survivors = List<Stroke<Id, Data>>(), replacements = List<Replacement<Id, Data>>(), kept = 0
   for index, stroke in @originals {
