@@ -1,0 +1,181 @@
+// Checks random gestures against a slow model, which measures the ink spot by spot. It shares no
+// geometry with the package.
+import eraser { Eraser, Mode, Point, Rect, erase }
+import ./scenes { Place, Scene, Traced, scene, stretches }
+
+// The model has no opinion of ink that's this close to the eraser's edge.
+const doubt = 1e-4
+
+fn point_at(stroke: Traced, position: F64) -> Point<Place> {
+  points = stroke.points()
+  index = position.floor().to_int() else panic("a position is finite")
+  a = points[index]
+  b = points[min(index + 1, points.size - 1)]
+  t = position - F64(index)
+  Point {
+    x: a.x * (1.0 - t) + b.x * t,
+    y: a.y * (1.0 - t) + b.y * t,
+    width: a.width * (1.0 - t) + b.width * t,
+    pressure: a.pressure * (1.0 - t) + b.pressure * t,
+    data: Place { position },
+  }
+}
+
+fn spots(stroke: Traced) -> List<Point<Place>> {
+  List.filled_by((stroke.points().size - 1) * 16 + 1, step => point_at(stroke, F64(step) / 16.0))
+}
+
+// How far the ink at a spot is from the ground that the eraser covered. It's negative if they
+// overlap.
+fn gap(spot: Point<Place>, page: Scene) -> F64 {
+  var least = F64.infinity()
+  for index, (x2, y2) in page.path {
+    (x1, y1) = page.path[max(index - 1, 0)]
+    (dx, dy) = (x2 - x1, y2 - y1)
+    along = ((spot.x - x1) * dx + (spot.y - y1) * dy) / (dx * dx + dy * dy)
+    t = if along.is_nan() { 0.0 } else { along.clamp(0.0, 1.0) }
+    least = min(least, (spot.x - x1 - t * dx).hypot(spot.y - y1 - t * dy))
+  }
+
+  least - page.radius - spot.width / 2.0
+}
+
+fn covers(left: [(F64, F64)], spot: Point<Place>) -> Bool {
+  left.any(((start, end)) => start <= spot.data.position <= end)
+}
+
+fn holds(area: Rect?, spot: Point<Place>) -> Bool {
+  reach = spot.width / 2.0 - 1e-9
+  area is some(rect)
+    and rect.min_x <= spot.x - reach
+    and spot.x + reach <= rect.max_x
+    and rect.min_y <= spot.y - reach
+    and spot.y + reach <= rect.max_y
+}
+
+fn is_near(a: Point<Place>, b: Point<Place>) -> Bool {
+  a.x.is_near(b.x, 1e-9)
+    and a.y.is_near(b.y, 1e-9)
+    and a.width.is_near(b.width, 1e-9)
+    and a.pressure.is_near(b.pressure, 1e-9)
+}
+
+fn are_same(a: [Traced], b: [Traced]) -> Bool {
+  a.map(stroke => (stroke.id, stroke.is_locked, copy stroke.points()))
+    == b.map(stroke => (stroke.id, stroke.is_locked, copy stroke.points()))
+}
+
+test "no touched ink is left, and all that's lost is redrawn" (
+  seed: Int,
+  is_on_grid: Bool,
+  mode: Mode,
+) {
+  page = scene(seed, is_on_grid)
+  erasure = erase(page.strokes, Eraser { mode, radius: page.radius }, page.path)
+  for stroke in page.strokes {
+    left = stretches(erasure.strokes, stroke.id)
+    for spot in spots(stroke) {
+      if covers(left, spot) {
+        expect stroke.is_locked or gap(spot, page) > -doubt
+      } else {
+        expect not stroke.is_locked and holds(erasure.redraw, spot)
+      }
+    }
+  }
+}
+
+test "a cut takes only the ink that it touches" (seed: Int, is_on_grid: Bool) {
+  page = scene(seed, is_on_grid)
+  erasure =
+    erase(page.strokes, Eraser { mode: :cut, radius: page.radius, crumb_length: 0.0 }, page.path)
+  for stroke in page.strokes {
+    left = stretches(erasure.strokes, stroke.id)
+    for spot in spots(stroke) {
+      // What's left of a nib that swelled without moving has no length, and so is a crumb.
+      is_standing = spots_at_same_place(stroke, spot) > 1
+      if gap(spot, page) > doubt and not is_standing { expect covers(left, spot) }
+    }
+
+    for (start, end) in left {
+      expect start == 0.0 or gap(point_at(stroke, start), page).abs() < doubt
+      expect end == F64(stroke.points().size - 1) or gap(point_at(stroke, end), page).abs() < doubt
+    }
+  }
+}
+
+fn spots_at_same_place(stroke: Traced, spot: Point<Place>) -> Int {
+  stroke.points().count(point => {
+    (point.data.position - spot.data.position).abs() <= 1.0
+      and point.x == spot.x
+      and point.y == spot.y
+  })
+}
+
+test "every mode changes the same strokes, and whole leaves none of them" (
+  seed: Int,
+  is_on_grid: Bool,
+  mode: Mode,
+) {
+  page = scene(seed, is_on_grid)
+  changed = erase(page.strokes, Eraser { mode, radius: page.radius }, page.path).change.replacements
+    .map(replacement => replacement.removed[0].id)
+  survivors = erase(page.strokes, Eraser { mode: :whole, radius: page.radius }, page.path).strokes
+  expect are_same(survivors, page.strokes.filter(stroke => not changed.has(stroke.id)))
+}
+
+test "pieces are in order, and lie on their originals" (seed: Int, is_on_grid: Bool, mode: Mode) {
+  page = scene(seed, is_on_grid)
+  pieces = erase(page.strokes, Eraser { mode, radius: page.radius }, page.path).strokes
+  expect pieces
+    .flat_map(piece => piece.points().map(point => (piece.id, point.data.position)))
+    .is_sorted()
+  for piece in pieces {
+    original = page.strokes[piece.id]
+    for index, point in piece.points() {
+      expect is_near(point, point_at(original, point.data.position))
+      if 0 < index < piece.points().size - 1 { expect original.points().has(point) }
+      if index > 0 {
+        expect point.data.position <= piece.points()[index - 1].data.position.floor() + 1.0
+      }
+    }
+  }
+}
+
+test "the result doesn't depend on how the path is sampled, or which way it runs" (
+  seed: Int,
+  mode: Mode,
+) {
+  page = scene(seed, is_on_grid: false)
+  var slow = List<(F64, F64)>()
+  for index, (x2, y2) in reverse page.path {
+    (x1, y1) = page.path[max(index - 1, 0)]
+    for step in 0..7 {
+      slow.push((x2 + (x1 - x2) * F64(step) / 7.0, y2 + (y1 - y2) * F64(step) / 7.0))
+    }
+  }
+
+  tool = Eraser { mode, radius: page.radius }
+  fast_ends = erase(page.strokes, tool, page.path).strokes.flat_map(piece => copy piece.points())
+  slow_ends = erase(page.strokes, tool, slow).strokes.flat_map(piece => copy piece.points())
+  expect fast_ends.size == slow_ends.size
+  for index, point in fast_ends { expect is_near(point, slow_ends[index]) }
+}
+
+test "a run of gestures can be undone and redone" (
+  seed: Int,
+  is_on_grid: Bool,
+  gestures: [(u8, Mode); 3],
+) {
+  var strokes = scene(seed, is_on_grid).strokes
+  for (path_seed, mode) in gestures {
+    Scene { path, radius, .. } = scene(path_seed, is_on_grid)
+    before = strokes
+    erasure = erase(strokes, Eraser { mode, radius }, path)
+    erasure.change.apply(edit strokes)
+    expect are_same(strokes, erasure.strokes)
+    erasure.change.undo(edit strokes)
+    expect are_same(strokes, before)
+    erasure.change.apply(edit strokes)
+    expect erase(strokes, Eraser { mode, radius }, path).change.is_empty()
+  }
+}

@@ -1,0 +1,60 @@
+// Random pages and paths, whose points say where on their original stroke they are.
+import eraser { Point, PointData, Stroke }
+import random { Rng }
+
+// At an original's own points this is their index, so a piece shows which stretch it came from.
+pub data Place { position: F64 }
+
+pub Place is PointData {
+  fn blend(self, next: Place, t: F64) -> Place {
+    Place { position: @position + (next.position - @position) * t }
+  }
+}
+
+// A stroke's id is its index on the page.
+pub type Traced = Stroke<Int, Place>
+
+pub data Scene { strokes: List<Traced>, path: List<(F64, F64)>, radius: F64 }
+
+// A scene on a coarse grid is full of ties: repeated points, shared lines and exact tangents.
+pub fn scene(seed: Int, is_on_grid: Bool) -> Scene {
+  var rng = random.new(seed), strokes = List<Traced>(), path = List<(F64, F64)>()
+  for id in 0..rng.below(12) {
+    var points = List<Point<Place>>()
+    var x = number(edit rng, 40, is_on_grid)
+    var y = number(edit rng, 40, is_on_grid)
+    for index in 0..1 + rng.below(if rng.chance(0.3) { 30 } else { 4 }) {
+      width = number(edit rng, 4, is_on_grid)
+      points.push(Point {
+        x,
+        y,
+        width,
+        pressure: rng.float(),
+        data: Place { position: F64(index) },
+      })
+
+      x += number(edit rng, 16, is_on_grid) - 8.0
+      y += number(edit rng, 16, is_on_grid) - 8.0
+    }
+
+    strokes.push(Traced.new(id, points, is_locked: rng.chance(0.2)))
+  }
+
+  for _ in 0..1 + rng.below(4) {
+    path.push((number(edit rng, 56, is_on_grid) - 8.0, number(edit rng, 56, is_on_grid) - 8.0))
+  }
+
+  Scene { strokes, path, radius: 1.0 + number(edit rng, 4, is_on_grid) }
+}
+
+fn number(edit rng: Rng, most: Int, is_on_grid: Bool) -> F64 {
+  if is_on_grid { F64(4 * rng.below(most / 4 + 1)) } else { F64(most) * rng.float() }
+}
+
+// Returns the stretches of an original stroke that its pieces cover.
+pub fn stretches(pieces: [Traced], id: Int) -> List<(F64, F64)> {
+  pieces.filter(piece => piece.id == id).map(piece => {
+    points = piece.points()
+    (points[0].data.position, points[points.size - 1].data.position)
+  })
+}
