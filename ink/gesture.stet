@@ -1,5 +1,6 @@
 // Follows an eraser from when it's put down until it's lifted.
 import vectors { vec2 }
+import ./box_tree { BoxTree }
 import ./change { Change, Replacement }
 import ./rect { Rect, include }
 import ./shape { Span, Vec }
@@ -47,6 +48,7 @@ pub data Erasure<Id: Equal + Copy + Owned, Data: PointData> {
 pub type Gesture<Id: Equal + Copy + Owned, Data: PointData> {
   eraser: Eraser,
   originals: List<Stroke<Id, Data>>,
+  tree: BoxTree,
   // What's left of each stroke that's been touched, by its index. Pieces are only ever cut from an
   // original, so rounding doesn't build up over many small moves.
   remains: Map<Int, List<Span>> = Map(),
@@ -60,7 +62,8 @@ pub fn Gesture.new(take originals: List<Stroke<Id, Data>>, eraser: Eraser) -> Ge
     fails InvalidEraser {
   if not (0.0 < eraser.radius <= max_coordinate) { fail InvalidEraser.radius }
   if eraser.crumb_length is some(length) and not (length >= 0.0) { fail InvalidEraser.crumb_length }
-  Gesture { eraser, originals }
+  tree = BoxTree.new(originals.map(stroke => stroke.bounds()))
+  Gesture { eraser, originals, tree }
 }
 
 // Erases along a straight line from the last position, or on the spot if this is the first.
@@ -72,7 +75,7 @@ pub fn Gesture.move_to(edit self, x: F64, y: F64) -> Rect? fails InvalidEraser {
   @last_position = position
 
   var changed: Rect? = none
-  for index in 0..@originals.size {
+  for index in @tree.find(box => sweep.may_reach(box)) {
     if @erase_from(index, sweep) is some(area) { include(edit changed, area) }
   }
 
@@ -114,8 +117,8 @@ fn Gesture.widened(self, touch: Span, stretch: Span) -> Span {
 // bounds overlap it, in drawing order.
 pub fn Gesture.strokes_in(self, area: Rect) -> List<Stroke<Id, Data>> {
   var found = List<Stroke<Id, Data>>()
-  for index, stroke in @originals {
-    if not stroke.bounds().overlaps(area) { continue }
+  for index in @tree.find(box => box.overlaps(area)) {
+    stroke = @originals[index]
     if @remains.get(index) is some(spans) {
       for span in spans {
         if stroke.shape.bounds_of(span).overlaps(area) { found.push(stroke.piece(span)) }

@@ -3,7 +3,11 @@
 // The ink is what a round nib leaves as it moves in a straight line from each point to the next,
 // growing or shrinking evenly on the way.
 import vectors { Vec2 }
+import ./box_tree { BoxTree }
 import ./rect { Rect }
+
+// This many segments share a box in a shape's tree.
+const run_length = 8
 
 pub type Vec = Vec2<F64>
 
@@ -36,6 +40,7 @@ pub type Shape {
   discs: List<Disc>,
   // The length of the center line up to each disc.
   distances: List<F64>,
+  runs: BoxTree,
   pub readonly bounds: Rect,
   pub readonly greatest_radius: F64,
 }
@@ -53,7 +58,31 @@ pub fn Shape.new(take discs: List<Disc>) -> Shape {
     previous = disc.center
   }
 
-  Shape { discs, distances, bounds, greatest_radius }
+  runs = BoxTree.new(run_bounds(discs))
+  Shape { discs, distances, runs, bounds, greatest_radius }
+}
+
+fn run_bounds(discs: [Disc]) -> List<Rect> {
+  var boxes = List<Rect>()
+  for start in 0..max(discs.size - 1, 1) by run_length {
+    var box = discs[start].bounds()
+    for disc in discs[start..].first_items(run_length + 1) { box = box.union(disc.bounds()) }
+    boxes.push(box)
+  }
+
+  boxes
+}
+
+// Returns the indexes of the segments whose ink may be in some region, in order. `may_reach` has to
+// be true of every rectangle that overlaps the region.
+pub fn Shape.segments_near(self, may_reach: fn(Rect) -> Bool) -> List<Int> {
+  var indexes = List<Int>()
+  for run in @runs.find(may_reach) {
+    start = run * run_length
+    for index in start..min(start + run_length, @segment_count()) { indexes.push(index) }
+  }
+
+  indexes
 }
 
 // A dot counts as one segment, from its only point to itself.

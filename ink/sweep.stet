@@ -15,16 +15,25 @@ pub data Sweep { start: Vec, end: Vec, radius: F64 }
 // How far a disc is outside a sweep, which is negative if they overlap, and which way is out.
 data Clearance { gap: F64, outward: Vec }
 
-pub fn Sweep.bounds(self) -> Rect {
-  Disc { center: @start, radius: @radius }.bounds()
-    .union(Disc { center: @end, radius: @radius }.bounds())
+// A quick test, which is false only if the sweep can't touch any ink inside the box.
+pub fn Sweep.may_reach(self, box: Rect) -> Bool {
+  (low, high) = (@start.min(@end), @start.max(@end))
+  path = Rect { min_x: low.x, min_y: low.y, max_x: high.x, max_y: high.y }
+  near = box.grown(@radius)
+  if not near.overlaps(path) { return false }
+
+  // A long diagonal swipe's rectangle holds most of the page, so see whether its line passes to
+  // one side of the box.
+  course = @end - @start
+  (left, right) = (course.y * (near.min_x - @start.x), course.y * (near.max_x - @start.x))
+  (top, bottom) = (course.x * (near.min_y - @start.y), course.x * (near.max_y - @start.y))
+  min(left, right) <= max(top, bottom) and min(top, bottom) <= max(left, right)
 }
 
 // Returns the stretches of a stroke whose ink the sweep overlaps, in order.
 pub fn Sweep.touches(self, shape: Shape) -> List<Span> {
   var spans = List<Span>()
-  if not @bounds().overlaps(shape.bounds) { return spans }
-  for index in 0..shape.segment_count() {
+  for index in shape.segments_near(box => @may_reach(box)) {
     (first, second) = shape.segment(index)
     part = @touched_part(first, second) else continue
     spans.push(Span { start: F64(index) + part.start, end: F64(index) + part.end })

@@ -51,3 +51,11 @@ test "a stroke that comes back is touched twice" {
   expect sweep(2.0, -9.0, 2.0, 20.0, radius: 1.0).touches(hairpin)
     == [Span { start: 0.125, end: 0.375 }, Span { start: 2.625, end: 2.875 }]
 }
+
+test "a diagonal swipe passes over the boxes to either side of it" {
+  diagonal = each(sweep(0.0, 0.0, 100.0, 100.0, 2.0), sweep(100.0, 100.0, 0.0, 0.0, 2.0))
+  expect diagonal.may_reach(disc(52.0, 48.0, 1.0).bounds())
+  expect not diagonal.may_reach(disc(60.0, 40.0, 1.0).bounds())
+  expect not diagonal.may_reach(disc(40.0, 60.0, 1.0).bounds())
+  expect not diagonal.may_reach(disc(110.0, 110.0, 1.0).bounds())
+}
