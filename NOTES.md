@@ -25,3 +25,7 @@
 - A cut end stops where its round cap just clears the eraser.
 - A gesture's first position erases on the spot, so a tap works. A refused position changes nothing.
 - A stroke that wasn't touched is never a crumb, however small it is.
+- Trimming goes by the crossings that were there when the gesture began. With none on one side of
+  the touch, the stroke is removed up to that end.
+- A stroke's own loop is a crossing only if it's longer than twice the stroke's greatest width.
+  Strokes that run along each other don't cross.

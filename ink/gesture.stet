@@ -2,16 +2,18 @@
 import vectors { vec2 }
 import ./box_tree { BoxTree }
 import ./change { Change, Replacement }
+import ./crossings { meetings, segment_bounds, trimmed }
 import ./rect { Rect, include }
-import ./shape { Span, Vec }
+import ./shape { Shape, Span, Vec }
 import ./spans { split }
 import ./stroke { PointData, Stroke, is_position, max_coordinate }
-import ./sweep { Sweep }
+import ./sweep { Sweep, least_overlap }
 
 // What goes when the eraser touches a stroke.
 pub type Mode =
   | whole  // All of the stroke.
   | cut    // Only the part that's touched.
+  | trim   // That part, and the rest as far as the nearest crossing on each side.
 
 // A round eraser. Its sizes are in the same units as the strokes.
 pub data Eraser {
@@ -20,6 +22,13 @@ pub data Eraser {
   // A leftover piece is dropped if its center line is no longer than this. The default is half of
   // its stroke's greatest width, and 0 keeps every piece that has any length.
   crumb_length: F64? = none,
+}
+
+// The limit is the same all along a stroke. If it went by each piece's own width, part of a crumb
+// might not be one, and what's left would depend on the order of the cuts.
+fn Eraser.crumb_length_for(self, shape: Shape) -> F64 {
+  // Rounding can leave a sliver between a stroke's end and a crossing that's at that end.
+  max(@crumb_length else shape.greatest_radius, @radius * least_overlap)
 }
 
 pub type InvalidEraser = radius | crumb_length | position
@@ -91,12 +100,10 @@ fn Gesture.erase_from(edit self, index: Int, sweep: Sweep) -> Rect? {
   if touches.is_empty() { return none }
 
   before: List<Span> = @remains.get(index) else [stroke.shape.extent()]
-  var parts = split(before, touches, (touch, stretch) => @widened(touch, stretch))
+  var parts = split(before, touches, (touch, stretch) => @widened(index, touch, stretch))
   if parts.lost.is_empty() { return none }
 
-  // The limit is the same all along a stroke. If it went by each piece's own width, part of a crumb
-  // might not be one, and what's left would depend on the order of the cuts.
-  crumb_length = @eraser.crumb_length else stroke.shape.greatest_radius
+  crumb_length = @eraser.crumb_length_for(stroke.shape)
   parts.drop_where(span => stroke.shape.length_of(span) <= crumb_length)
 
   var area: Rect? = none
@@ -106,11 +113,27 @@ fn Gesture.erase_from(edit self, index: Int, sweep: Sweep) -> Rect? {
 }
 
 // Returns the part of an unbroken stretch of ink that goes with a touch.
-fn Gesture.widened(self, touch: Span, stretch: Span) -> Span {
+fn Gesture.widened(self, index: Int, touch: Span, stretch: Span) -> Span {
   match @eraser.mode {
     :whole => stretch
     :cut => touch
+    :trim => trimmed(touch, stretch, segment => @crossings_on(index, segment))
   }
+}
+
+// Returns the positions at which one segment of a stroke is crossed. This goes by the strokes as
+// they were when the gesture began, or a swipe's result would depend on what it reached first.
+fn Gesture.crossings_on(self, index: Int, segment: Int) -> List<F64> {
+  shape = @originals[index].shape
+  near = segment_bounds(shape, segment)
+  var positions = List<F64>()
+  for other in @tree.find(box => box.overlaps(near)) {
+    for meeting in meetings(shape, segment, @originals[other].shape) {
+      if other != index or meeting.closes_loop(shape) { positions.push(meeting.position) }
+    }
+  }
+
+  positions
 }
 
 // Returns what to draw in an area while the gesture is under way: the strokes and pieces whose

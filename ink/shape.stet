@@ -33,8 +33,14 @@ pub fn locate(position: F64) -> (Int, F64) {
   (whole.to_int() else panic("a position lies on its stroke"), position - whole)
 }
 
+// Returns the range of indexes of the segments that the span lies on.
+pub fn Span.segments(self) -> (Int, Int) { (locate(@start).0, locate(@end.ceil()).0) }
+
 // Returns the range of indexes of the points that lie strictly inside the span.
-pub fn Span.inner_points(self) -> (Int, Int) { (locate(@start).0 + 1, locate(@end.ceil()).0) }
+pub fn Span.inner_points(self) -> (Int, Int) {
+  (first, after) = @segments()
+  (first + 1, after)
+}
 
 pub type Shape {
   discs: List<Disc>,

@@ -4,7 +4,7 @@ import ./shape { Disc, Shape, Span, Vec }
 
 // An overlap of less than this share of the eraser's radius is only rounding. A cut end rests
 // against the eraser's edge, and going over the same path again mustn't count as touching it.
-const least_overlap = 1e-6
+pub const least_overlap = 1e-6
 
 // Each step at least halves what's left to go, so this is more than an F64 can make use of.
 const max_steps = 100

@@ -1,0 +1,69 @@
+// Finds where other ink meets a stroke, which is where trimming stops.
+import ./rect { Rect }
+import ./shape { Shape, Span, Vec, locate }
+
+// Rounding can move a crossing by this fraction of a segment. Without an allowance, one that's at
+// the joint of two segments could fall just outside both.
+const slack = 1e-9
+
+// Widens a touch to the nearest crossing on each side, or to the end of its stretch if there's
+// none. `crossings_on` returns the positions of the crossings on one segment.
+//
+// Searching outward costs no more than the ink that goes. Listing all of a stroke's crossings
+// first would take quadratic time on a dense scribble.
+pub fn trimmed(touch: Span, stretch: Span, crossings_on: fn(Int) -> List<F64>) -> Span {
+  (first, after) = stretch.segments()
+  var gone = stretch
+  for index in reverse first..min(locate(touch.start).0 + 1, after) {
+    nearest = crossings_on(index).filter(at => at <= touch.start + slack).max() else continue
+    gone.start = nearest.clamp(stretch.start, touch.start)
+    break
+  }
+
+  for index in max(touch.segments().1 - 1, first)..after {
+    nearest = crossings_on(index).filter(at => at >= touch.end - slack).min() else continue
+    gone.end = nearest.clamp(touch.end, stretch.end)
+    break
+  }
+
+  gone
+}
+
+// A place where two strokes meet, as a position on each.
+pub data Meeting { position: F64, other_position: F64 }
+
+// Returns the places where another stroke's center line crosses one segment of this one.
+pub fn meetings(shape: Shape, index: Int, other: Shape) -> List<Meeting> {
+  (first, second) = shape.segment(index)
+  near = segment_bounds(shape, index)
+  var found = List<Meeting>()
+  for other_index in other.segments_near(box => box.overlaps(near)) {
+    (third, fourth) = other.segment(other_index)
+    (t, u) = intersection(first.center, second.center, third.center, fourth.center) else continue
+    found.push(Meeting { position: F64(index) + t, other_position: F64(other_index) + u })
+  }
+
+  found
+}
+
+pub fn segment_bounds(shape: Shape, index: Int) -> Rect {
+  (first, second) = shape.segment(index)
+  first.bounds().union(second.bounds())
+}
+
+// Whether a stroke's meeting with itself closes a real loop. Each segment meets its neighbors, and
+// a pen that jitters makes loops too small to see.
+pub fn Meeting.closes_loop(self, shape: Shape) -> Bool {
+  length = shape.length_of(Span { start: @position, end: @other_position }).abs()
+  length > 4.0 * shape.greatest_radius
+}
+
+// Returns how far along ab and along cd the two cross. Segments that are parallel never do.
+fn intersection(a: Vec, b: Vec, c: Vec, d: Vec) -> (F64, F64)? {
+  (ab, cd) = (b - a, d - c)
+  turn = ab.cross(cd)
+  if turn.abs() <= slack * ab.dot(cd).abs() { return none }
+  (t, u) = ((c - a).cross(cd) / turn, (c - a).cross(ab) / turn)
+  if not (-slack <= t <= 1.0 + slack and -slack <= u <= 1.0 + slack) { return none }
+  (t.clamp(0.0, 1.0), u.clamp(0.0, 1.0))
+}

@@ -1,0 +1,103 @@
+import eraser { Eraser, erase }
+import ./drawing { Line, described, line }
+
+const trim = Eraser { mode: :trim, radius: 2.0 }
+
+fn rail() -> Line { line("rail", [(0.0, 0.0), (100.0, 0.0)]) }
+
+fn post(x: F64) -> Line { line("post", [(x, -20.0), (x, 20.0)]) }
+
+// Describes what's left of the first stroke after trimming along a path.
+fn left(page: [Line], path: [(F64, F64)], tool: Eraser = trim) -> Text {
+  described(erase(page, tool, path).strokes.filter(piece => piece.id == page[0].id))
+}
+
+test "a tap trims back to the nearest crossing on each side" {
+  page = [rail(), post(80.0), post(10.0), post(60.0), post(30.0)]
+  erasure = erase(page, trim, [(45.0, 0.0)])
+  expect described(erasure.strokes[..2]) == "rail 0,0 30,0; rail 60,0 100,0"
+  expect described(erasure.strokes[2..]) == described(page[1..])
+  expect erasure.redraw?.min_x == 29.0 and erasure.redraw?.max_x == 61.0
+}
+
+test "with no crossing on a side, the stroke goes to its end" {
+  expect left([rail(), post(70.0)], [(90.0, 0.0)]) == "rail 0,0 70,0"
+  expect left([rail(), post(70.0)], [(10.0, 0.0)]) == "rail 70,0 100,0"
+  expect left([rail()], [(50.0, 0.0)]) == ""
+}
+
+test "a swipe over a crossing trims both sides of it" {
+  page = [rail(), post(20.0), post(50.0), post(80.0)]
+  expect left(page, [(40.0, 0.0), (60.0, 0.0)]) == "rail 0,0 20,0; rail 80,0 100,0"
+}
+
+test "an eraser that only rests against a crossing doesn't trim past it" {
+  for step in 100..900 {
+    x = F64(step) / 10.0
+    expect left([rail(), post(x)], [(x + 3.0, 0.0)]) == "rail 0,0 {x},0"
+    expect left([rail(), post(x)], [(x - 3.0, 0.0)]) == "rail {x},0 100,0"
+  }
+}
+
+test "a locked stroke stops a trim, and isn't trimmed" {
+  page = [rail(), line("ruler", [(70.0, -20.0), (70.0, 20.0)], is_locked: true)]
+  erasure = erase(page, trim, [(90.0, 0.0), (70.0, 10.0)])
+  expect described(erasure.strokes) == "rail 0,0 70,0; ruler 70,-20 70,20"
+}
+
+test "one swipe tidies both overshoots of a corner, in either order" {
+  page = [rail(), line("wall", [(80.0, -20.0), (80.0, 90.0)])]
+  var path: List<(F64, F64)> = [(95.0, 0.0), (80.0, -15.0)]
+  if each(true, false) { path.reverse() }
+  expect described(erase(page, trim, path).strokes) == "rail 0,0 80,0; wall 80,0 80,90"
+}
+
+test "a stroke that the same swipe removes still stops it" {
+  page = [rail(), post(70.0)]
+  path: List<(F64, F64)> = [(70.0, 10.0), (60.0, 10.0), (60.0, -10.0), (70.0, -10.0)]
+  expect described(erase(page, trim, path).strokes) == "rail 70,0 100,0"
+}
+
+test "a stroke's own loop is trimmed off" {
+  looped = line("e", [(0.0, 0.0), (60.0, 0.0), (60.0, 30.0), (40.0, 30.0), (40.0, -30.0)])
+  expect left([looped], [(50.0, 30.0)]) == "e 0,0 40,0; e 40,0 40,-30"
+}
+
+test "corners, repeated points and tiny loops aren't crossings" {
+  bent = line(
+    "a",
+    [(0.0, 0.0), (30.0, 0.0), (30.0, 0.0), (31.3, 29.1), (77.7, 3.1)],
+    width: each(0.0, 2.0),
+  )
+  expect left([bent], [(5.0, 0.0)]) == ""
+
+  jittery = line("a", [(0.0, 0.0), (50.5, 0.0), (50.0, 0.5), (50.0, -0.5), (100.0, 0.0)])
+  expect left([jittery], [(5.0, 0.0)]) == ""
+}
+
+test "a crossing at a point of both strokes counts" {
+  page = [
+    line("a", [(0.1, 0.7), (50.3, 10.1), (100.0, 0.0)]),
+    line("b", [(41.0, -20.0), (50.3, 10.1), (47.0, 40.0)]),
+  ]
+
+  expect left(page, [(100.0, 0.0)]) == "a 0.1,0.7 50.3,10.1"
+}
+
+test "a stroke that runs along another doesn't cross it" {
+  page = [
+    line("a", [(10.1, 30.3), (20.3, 60.9), (30.7, 92.1)]),
+    line("b", [(0.0, 0.0), (15.1, 45.3), (25.7, 77.1), (40.0, 120.0)], is_locked: true),
+  ]
+
+  expect left(page, [(10.1, 30.3)]) == ""
+}
+
+test "trimming a piece that ends on a crossing leaves no sliver" {
+  tool = Eraser { ..trim, crumb_length: 0.0 }
+  for step in 0..100 {
+    slanted = line("b", [(40.0 + F64(step) / 7.0, -20.0), (53.3, 21.7)])
+    once = erase([rail(), slanted], tool, [(90.0, 0.0)]).strokes
+    expect left(once, [(10.0, 0.0)], tool) == ""
+  }
+}
