@@ -29,3 +29,5 @@
   the touch, the stroke is removed up to that end.
 - A stroke's own loop is a crossing only if it's longer than twice the stroke's greatest width.
   Strokes that run along each other don't cross.
+- A stroke's end, or a dot, rests on a stroke if their inks touch. Trimming then stops at the spot
+  nearest to it.

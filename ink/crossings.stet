@@ -1,6 +1,6 @@
 // Finds where other ink meets a stroke, which is where trimming stops.
 import ./rect { Rect }
-import ./shape { Shape, Span, Vec, locate }
+import ./shape { Disc, Shape, Span, Vec, locate }
 
 // Rounding can move a crossing by this fraction of a segment. Without an allowance, one that's at
 // the joint of two segments could fall just outside both.
@@ -32,7 +32,8 @@ pub fn trimmed(touch: Span, stretch: Span, crossings_on: fn(Int) -> List<F64>) -
 // A place where two strokes meet, as a position on each.
 pub data Meeting { position: F64, other_position: F64 }
 
-// Returns the places where another stroke's center line crosses one segment of this one.
+// Returns the places where another stroke meets one segment of this one: where their center lines
+// cross, and where one of the other's ends rests on it.
 pub fn meetings(shape: Shape, index: Int, other: Shape) -> List<Meeting> {
   (first, second) = shape.segment(index)
   near = segment_bounds(shape, index)
@@ -43,7 +44,44 @@ pub fn meetings(shape: Shape, index: Int, other: Shape) -> List<Meeting> {
     found.push(Meeting { position: F64(index) + t, other_position: F64(other_index) + u })
   }
 
+  for other_position in [0.0, other.extent().end] {
+    t = resting_place(shape, index, other.disc_at(other_position)) else continue
+    found.push(Meeting { position: F64(index) + t, other_position })
+  }
+
   found
+}
+
+// If a stroke's end touches this one's ink and is nearest to it on this segment, returns how far
+// along the segment that is.
+//
+// The stem of a hand-drawn T seldom reaches the bar's center line, and an end that was trimmed may
+// stop just short of it once it's been rounded and saved.
+fn resting_place(shape: Shape, index: Int, end: Disc) -> F64? {
+  (first, second) = shape.segment(index)
+  along = try projection(first.center, second.center, end.center)
+  if along < 0.0 { return none }
+  t = min(along, 1.0)
+  nearest = first.mix(second, t)
+  reach = nearest.radius + end.radius + slack * (second.center - first.center).length()
+  if (end.center - nearest.center).length() > reach { return none }
+  if along > 1.0 and comes_nearer(shape, index + 1, end.center) { none } else { t }
+}
+
+// Whether the stroke's next movement, from the start of a segment, takes it toward a point.
+fn comes_nearer(shape: Shape, start: Int, point: Vec) -> Bool {
+  for index in start..shape.segment_count() {
+    (first, second) = shape.segment(index)
+    if projection(first.center, second.center, point) is some(along) { return along >= 0.0 }
+  }
+
+  false
+}
+
+// Returns how far along the line from a to b a point lies, or none if they're the same.
+fn projection(a: Vec, b: Vec, point: Vec) -> F64? {
+  length_squared = (b - a).length_squared()
+  if length_squared > 0.0 { (point - a).dot(b - a) / length_squared } else { none }
 }
 
 pub fn segment_bounds(shape: Shape, index: Int) -> Rect {

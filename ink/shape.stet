@@ -120,7 +120,7 @@ fn Shape.distance_at(self, position: F64) -> F64 {
   @distances[index] + (@distances[index + 1] - @distances[index]) * t
 }
 
-fn Shape.disc_at(self, position: F64) -> Disc {
+pub fn Shape.disc_at(self, position: F64) -> Disc {
   (index, t) = locate(position)
   if t == 0.0 { return @discs[min(index, @discs.size - 1)] }
   (first, second) = @segment(index)

@@ -179,3 +179,97 @@ test "a run of gestures can be undone and redone" (
     expect erase(strokes, Eraser { mode, radius }, path).change.is_empty()
   }
 }
+
+// The length of a stroke's line up to a position.
+fn distance_to(stroke: Traced, position: F64) -> F64 {
+  var distance = 0.0
+  for point in stroke.points() {
+    if point.data.position >= position { break }
+    next = point_at(stroke, min(point.data.position + 1.0, position))
+    distance += (next.x - point.x).hypot(next.y - point.y)
+  }
+
+  distance
+}
+
+// Lists the positions at which another stroke meets this one, each with its position on the other.
+fn meetings(stroke: Traced, other: Traced) -> List<(F64, F64)> {
+  var found = List<(F64, F64)>()
+  for (a, b) in segments(stroke) {
+    for (c, d) in segments(other) {
+      (at_a, at_b, at_c, at_d) = (side(c, d, a), side(c, d, b), side(a, b, c), side(a, b, d))
+      if at_a != at_b and at_a * at_b <= 0.0 and at_c * at_d <= 0.0 {
+        found.push((a.data.position + at_a / (at_a - at_b), c.data.position + at_c / (at_c - at_d)))
+      }
+    }
+  }
+
+  for end in [other.points()[0], other.points()[other.points().size - 1]] {
+    var was_closing = false
+    for (a, b) in segments(stroke) {
+      // The squared distance to the end is a parabola, with these slopes at a and b.
+      at_a = (a.x - end.x) * (b.x - a.x) + (a.y - end.y) * (b.y - a.y)
+      at_b = (b.x - end.x) * (b.x - a.x) + (b.y - end.y) * (b.y - a.y)
+      if (at_a <= 0.0 and at_b >= 0.0) or (at_a > 0.0 and was_closing) {
+        nearest = point_at(stroke, a.data.position + max(at_a / (at_a - at_b), 0.0))
+        if (nearest.x - end.x).hypot(nearest.y - end.y)
+            <= (nearest.width + end.width) / 2.0 + 1e-12 {
+          found.push((nearest.data.position, end.data.position))
+        }
+      }
+
+      was_closing = at_b < 0.0
+    }
+  }
+
+  found
+}
+
+fn segments(stroke: Traced) -> List<(Point<Place>, Point<Place>)> {
+  points = stroke.points()
+  List
+    .filled_by(points.size - 1, index => (points[index], points[index + 1]))
+    .filter(((a, b)) => a.x != b.x or a.y != b.y)
+}
+
+// Says which side of the line from a to b a point is on, and grows with its distance.
+fn side(a: Point<Place>, b: Point<Place>, point: Point<Place>) -> F64 {
+  (b.x - a.x) * (point.y - a.y) - (b.y - a.y) * (point.x - a.x)
+}
+
+// Lists a stroke's ends and crossings, in order.
+fn stops(stroke: Traced, strokes: [Traced]) -> List<F64> {
+  widest = stroke.points().map(point => point.width).max() else panic("a stroke has a point")
+  var found: List<F64> = [0.0, F64(stroke.points().size - 1)]
+  for other in strokes {
+    for (here, there) in meetings(stroke, other) {
+      is_tiny_loop = other.id == stroke.id
+        and (distance_to(stroke, here) - distance_to(stroke, there)).abs() <= 2.0 * widest + 1e-9
+      if not is_tiny_loop { found.push(here) }
+    }
+  }
+
+  found.sorted_by(position => position)
+}
+
+test "a trim takes just the stretches between crossings that a cut would bite into" (seed: Int) {
+  page = scene(seed, is_on_grid: false)
+  cut = erase(
+    page.strokes,
+    Eraser { mode: :cut, radius: page.radius, crumb_length: 0.0 },
+    page.path,
+  )
+  trim =
+    erase(page.strokes, Eraser { mode: :trim, radius: page.radius, crumb_length: 0.0 }, page.path)
+  for stroke in page.strokes {
+    ends = stops(stroke, page.strokes)
+    for index in 1..ends.size {
+      (start, end) = (ends[index - 1], ends[index])
+      if end - start < doubt { continue }
+      is_unbitten = stretches(cut.strokes, stroke.id).any(((a, b)) => a <= start and end <= b)
+      overlap =
+        stretches(trim.strokes, stroke.id).sum(((a, b)) => max(min(b, end) - max(a, start), 0.0))
+      expect overlap.is_near(if is_unbitten { end - start } else { 0.0 }, 1e-9)
+    }
+  }
+}

@@ -101,3 +101,45 @@ test "trimming a piece that ends on a crossing leaves no sliver" {
     expect left(once, [(10.0, 0.0)], tool) == ""
   }
 }
+
+test "the stem of a T stops a trim if its ink reaches the bar" {
+  stem = line("stem", each([(70.0, 30.0), (70.0, 1.9)].list(), [(70.0, 1.9), (70.0, 30.0)].list()))
+  expect left([rail(), stem], [(90.0, 0.0)]) == "rail 0,0 70,0"
+  expect left([rail(), line("stem", [(70.0, 30.0), (70.0, 2.1)])], [(90.0, 0.0)]) == ""
+}
+
+test "a stem stops a trim at its nearest spot, however dense the bar's points are" {
+  bar = line("bar", List.filled_by(401, step => (F64(step / 2) / 2.0, 0.0)))
+  pieces = erase([bar, line("stem", [(70.2, 30.0), (70.2, 0.5)])], trim, [(90.0, 0.0)]).strokes
+  expect pieces[0].points().last()?.x.round_to(6) == 70.2
+}
+
+test "a stem can rest on the outside of a corner" {
+  roof = line("roof", [(0.0, 0.0), (50.0, 50.0), (50.0, 50.0), (100.0, 0.0)])
+  expect left([roof, line("mast", [(50.0, 90.0), (50.0, 51.0)])], [(0.0, 0.0)])
+    == "roof 50,50 50,50 100,0"
+}
+
+test "a stroke's end can rest on the stroke itself, as in a 6" {
+  six = line("6", [(0.0, 0.0), (0.0, 60.0), (30.0, 60.0), (30.0, 30.0), (1.5, 30.0)])
+  expect left([six], [(0.0, 0.0)]) == "6 0,30 0,60 30,60 30,30 1.5,30"
+}
+
+test "a corner can be tidied in two gestures, even after a save that rounds its points" {
+  wall = line("wall", [(80.0, -20.0), (83.0, 90.0)])
+  once = erase([wall, rail()], trim, [(95.0, 0.0)]).strokes
+  saved = once.map(piece => line(piece.id, piece.points().map(at => (at.x.floor(), at.y.floor()))))
+  [piece, _] = erase(saved, trim, [(80.0, -15.0)]).strokes else panic("both strokes are left")
+  expect piece.points()[0].y.abs() < 0.1
+}
+
+test "a corner of hairlines can be tidied in two gestures" {
+  for step in 0..100 {
+    wall = line("wall", [(70.0 + F64(step) / 7.0, -20.0), (83.3, 90.1)], width: 0.0)
+    thin = line("rail", [(0.0, 0.0), (100.0, 0.0)], width: 0.0)
+    once = erase([wall, thin], trim, [(95.0, 0.0)]).strokes
+    [piece, _] =
+      erase(once, trim, [(wall.points()[0].x, -20.0)]).strokes else panic("both are left")
+    expect piece.points()[0].y.abs() < 1e-9
+  }
+}
