@@ -8,23 +8,55 @@ data Node { bounds: Rect, after: Int, item: Int? }
 pub type BoxTree { nodes: List<Node> }
 
 // Groups boxes with their neighbors in the list, which suits the parts of a line.
-pub fn BoxTree.new(boxes: [Rect]) -> BoxTree {
+pub fn BoxTree.in_order(boxes: [Rect]) -> BoxTree {
+  BoxTree.of(boxes, List.filled_by(boxes.size, index => index))
+}
+
+// Groups boxes with their neighbors on the page, whatever their order in the list.
+pub fn BoxTree.by_place(boxes: [Rect]) -> BoxTree {
+  var page = boxes.first() else return BoxTree { nodes: [] }
+  for box in boxes { page = page.union(box) }
+  size = max(page.max_x - page.min_x, page.max_y - page.min_y)
+  keys = boxes.map(box => z_order((box.min_x - page.min_x) / size, (box.min_y - page.min_y) / size))
+  var order = List.filled_by(boxes.size, index => index)
+  order.sort_by_int(index => keys[index])
+  BoxTree.of(boxes, order)
+}
+
+// Numbers the cells of a fine grid over the unit square, so that close numbers are close cells.
+// It only affects speed.
+fn z_order(x: F64, y: F64) -> Int {
+  last_cell = (1 << 30) - 1
+  column = (x * F64(last_cell)).to_int_clamped(0, last_cell)
+  row = (y * F64(last_cell)).to_int_clamped(0, last_cell)
+  spread_bits(column) | (spread_bits(row) << 1)
+}
+
+// Moves bit n to bit 2n.
+fn spread_bits(number: Int) -> Int {
+  var bits = (number | (number << 16)) & 0x0000_ffff_0000_ffff
+  bits = (bits | (bits << 8)) & 0x00ff_00ff_00ff_00ff
+  bits = (bits | (bits << 4)) & 0x0f0f_0f0f_0f0f_0f0f
+  bits = (bits | (bits << 2)) & 0x3333_3333_3333_3333
+  (bits | (bits << 1)) & 0x5555_5555_5555_5555
+}
+
+fn BoxTree.of(boxes: [Rect], order: [Int]) -> BoxTree {
   var tree = BoxTree { nodes: [] }
-  if not boxes.is_empty() { _ = tree.add(boxes, 0, boxes.size) }
+  if not order.is_empty() { _ = tree.add(boxes, order) }
   tree
 }
 
-// Adds the subtree for a range of the boxes, and returns its bounds.
-fn BoxTree.add(edit self, boxes: [Rect], start: Int, end: Int) -> Rect {
-  require 0 <= start < end <= boxes.size
-  decreases end - start
+// Adds the subtree for some of the boxes, and returns its bounds.
+fn BoxTree.add(edit self, boxes: [Rect], items: [Int]) -> Rect {
+  require not items.is_empty()
+  decreases items.size
 
   at = @nodes.size
-  @nodes.push(Node { bounds: boxes[start], after: at + 1, item: start })
-  if end - start == 1 { return boxes[start] }
-  middle = start + (end - start) / 2
-  left = @add(boxes, start, middle)
-  bounds = left.union(@add(boxes, middle, end))
+  @nodes.push(Node { bounds: boxes[items[0]], after: at + 1, item: items[0] })
+  if items.size == 1 { return boxes[items[0]] }
+  left = @add(boxes, items[..items.size / 2])
+  bounds = left.union(@add(boxes, items[items.size / 2..]))
   @nodes[at] = Node { bounds, after: @nodes.size, item: none }
   bounds
 }
@@ -43,5 +75,6 @@ pub fn BoxTree.find(self, is_wanted: fn(Rect) -> Bool) -> List<Int> {
     }
   }
 
+  found.sort()
   found
 }

@@ -10,5 +10,17 @@ test "a tree finds what a plain search does" (squares: List<(u8, u8, u8)>, x: u8
     if box.overlaps(area) { expected.push(index) }
   }
 
-  expect BoxTree.new(boxes).find(box => box.overlaps(area)) == expected
+  expect BoxTree.in_order(boxes).find(box => box.overlaps(area)) == expected
+  expect BoxTree.by_place(boxes).find(box => box.overlaps(area)) == expected
+}
+
+test "a search of boxes that came in no useful order looks at few of them" {
+  boxes = List.filled_by(10_000, n => square(u8(n * 7919 % 100), u8(n * 7919 % 10_000 / 100), 0))
+  var looked_at = 0
+  found = BoxTree.by_place(boxes).find(box => {
+    looked_at += 1
+    box.overlaps(square(50, 50, 1))
+  })
+
+  expect found.size == 4 and looked_at < 200
 }

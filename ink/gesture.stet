@@ -71,7 +71,7 @@ pub fn Gesture.new(take originals: List<Stroke<Id, Data>>, eraser: Eraser) -> Ge
     fails InvalidEraser {
   if not (0.0 < eraser.radius <= max_coordinate) { fail InvalidEraser.radius }
   if eraser.crumb_length is some(length) and not (length >= 0.0) { fail InvalidEraser.crumb_length }
-  tree = BoxTree.new(originals.map(stroke => stroke.bounds()))
+  tree = BoxTree.by_place(originals.map(stroke => stroke.bounds()))
   Gesture { eraser, originals, tree }
 }
 

@@ -64,7 +64,7 @@ pub fn Shape.new(take discs: List<Disc>) -> Shape {
     previous = disc.center
   }
 
-  runs = BoxTree.new(run_bounds(discs))
+  runs = BoxTree.in_order(run_bounds(discs))
   Shape { discs, distances, runs, bounds, greatest_radius }
 }
 
