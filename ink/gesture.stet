@@ -125,6 +125,12 @@ fn Gesture.widened(self, index: Int, touch: Span, stretch: Span) -> Span {
 // they were when the gesture began, or a swipe's result would depend on what it reached first.
 fn Gesture.crossings_on(self, index: Int, segment: Int) -> List<F64> {
   shape = @originals[index].shape
+
+  // A resting pen repeats one point many times. Those segments can't be crossed, and comparing each
+  // with all the others would take quadratic time.
+  (first, second) = shape.segment(segment)
+  if first.center == second.center { return [] }
+
   near = segment_bounds(shape, segment)
   var positions = List<F64>()
   for other in @tree.find(box => box.overlaps(near)) {

@@ -1,0 +1,74 @@
+import eraser { Eraser, Mode, Point, erase }
+import ./drawing { Line, described, line, point }
+import ./scenes { Traced, scene, stretches }
+
+test "the units and the origin make no difference" (seed: Int, mode: Mode) {
+  page = scene(seed, is_on_grid: false)
+  expected = erase(page.strokes, Eraser { mode, radius: page.radius }, page.path).strokes
+  for (scale, shift) in [(1e-9, 0.0), (1e9, 0.0), (1.0, 1e6)] {
+    strokes = page.strokes.map(stroke => {
+      points = stroke.points().map(at => {
+        Point { ..at, x: at.x * scale + shift, y: at.y * scale - shift, width: at.width * scale }
+      })
+
+      Traced.new(stroke.id, points, stroke.is_locked)
+    })
+
+    path = page.path.map(((x, y)) => (x * scale + shift, y * scale - shift))
+    found = erase(strokes, Eraser { mode, radius: page.radius * scale }, path).strokes
+    expect found.map(piece => piece.id) == expected.map(piece => piece.id)
+    for stroke in strokes {
+      wanted = stretches(expected, stroke.id)
+      for index, (start, end) in stretches(found, stroke.id) {
+        expect start.is_near(wanted[index].0, 1e-4) and end.is_near(wanted[index].1, 1e-4)
+      }
+    }
+  }
+}
+
+const sizes = [0.0, 5e-324, 1e-160, 1e-9, 1.0, 3.0, 999_999_999_999.9999, 1e12]
+
+fn size(pick: u8) -> F64 { sizes[Int(pick) % sizes.size] }
+
+fn coordinate(pick: u8) -> F64 {
+  if (pick & 8) == 0 { size(pick) } else { -size(pick) }
+}
+
+test "any mix of huge and tiny numbers gives valid pieces, and can be undone" (
+  drawn: List<List<(u8, u8, u8)>>,
+  moves: List<(u8, u8)>,
+  radius: u8,
+  mode: Mode,
+) {
+  page = drawn.filter(points => not points.is_empty()).map(points => {
+    Line.new("a", points.map(((x, y, width)) => point(coordinate(x), coordinate(y), size(width))))
+  })
+
+  tool = Eraser { mode, radius: max(size(radius), 5e-324) }
+  erasure = erase(page, tool, moves.map(((x, y)) => (coordinate(x), coordinate(y))))
+  for piece in erasure.strokes { expect Line.new(piece.id, piece.points()).is_same_as(piece) }
+  var strokes = erasure.strokes
+  erasure.change.undo(edit strokes)
+  expect strokes.size == page.size
+  for index, stroke in strokes { expect stroke.is_same_as(page[index]) }
+}
+
+test "an empty page stays empty" {
+  erasure =
+    erase(List<Line>(), Eraser { mode: each(Mode.all), radius: 1.0 }, [(0.0, 0.0), (9.0, 9.0)])
+  expect erasure.strokes.is_empty() and erasure.redraw is none and erasure.change.is_empty()
+}
+
+test "one swipe can cut a stroke into ten thousand pieces" {
+  zigzag = line("a", List.filled_by(10_001, n => (F64(n), F64(n % 2) * 100.0)))
+  erasure = erase([zigzag], Eraser { mode: :cut, radius: 5.0 }, [(-9.0, 50.0), (1e5, 50.0)])
+  expect erasure.strokes.size == 10_001
+}
+
+test "a pen that rested for a long time doesn't stall a trim" {
+  var corners: List<(F64, F64)> = [(0.0, 0.0)]
+  corners.grow_by(100_000, (50.0, 0.0))
+  corners.push((100.0, 0.0))
+  erasure = erase([line("a", corners)], Eraser { mode: :trim, radius: 1.0 }, [(0.0, 0.0)])
+  expect described(erasure.strokes) == ""
+}
