@@ -30,8 +30,21 @@ pub fn Change.is_empty(self) -> Bool { @replacements.is_empty() }
 
 // Makes the change, for the first time or as a redo. If it fails, the strokes are left alone.
 pub fn Change.apply(self, edit strokes: List<Stroke<Id, Data>>) fails StaleChange {
+  claim if fails { identical(strokes, old strokes) }
+  claim every after: List<Stroke<Id, Data>> {
+    if @turns(old strokes, after) { succeeds and identical(strokes, after) }
+  }
+
   var changed = List<Stroke<Id, Data>>(), at = 0
-  for replacement in @replacements {
+  for index, replacement in @replacements {
+    invariant at == size_before(@replacements[..index]) and 0 <= at <= strokes.size
+    invariant changed.size == size_after(@replacements[..index])
+    invariant every after: List<Stroke<Id, Data>> {
+      if @turns(strokes, after) {
+        changed.size <= after.size and identical(changed, after[..changed.size])
+      }
+    }
+
     start = at + replacement.kept_before
     end = start + replacement.removed.size
     if end > strokes.size or not are_same(strokes[start..end], replacement.removed) {
@@ -50,11 +63,22 @@ pub fn Change.apply(self, edit strokes: List<Stroke<Id, Data>>) fails StaleChang
 
 // Takes the change back. If it fails, the strokes are left alone.
 pub fn Change.undo(self, edit strokes: List<Stroke<Id, Data>>) fails StaleChange {
+  claim if fails { identical(strokes, old strokes) }
+  claim every before: List<Stroke<Id, Data>> {
+    if @turns(before, old strokes) { succeeds and identical(strokes, before) }
+  }
+
   @reversed().apply(edit strokes)
 }
 
 // Returns the change that undoes this one.
 pub fn Change.reversed(self) -> Change<Id, Data> {
+  claim every before: List<Stroke<Id, Data>> {
+    every after: List<Stroke<Id, Data>> {
+      if @turns(before, after) { result.turns(after, before) }
+    }
+  }
+
   replacements = @replacements.map(forward => Replacement {
     kept_before: forward.kept_before,
     removed: forward.added,
@@ -70,9 +94,68 @@ fn are_same<Id: Equal + Copy + Owned, Data: PointData>(
 ) -> Bool {
   require found.size == expected.size
 
+  claim if identical(found, expected) { result }
+
   for index, stroke in found {
     if not stroke.is_same_as(expected[index]) { return false }
   }
 
   true
+}
+
+// The claims above are written in terms of these definitions, which are never compiled.
+
+// Whether this change is exactly the difference between two lists. It accounts for every stroke in
+// both, and those that it passes over are identical.
+pub spec fn Change.turns(self, before: [Stroke<Id, Data>], after: [Stroke<Id, Data>]) -> Bool {
+  all_match(@replacements, before, after)
+    and before.size == size_before(@replacements) + @kept_after
+    and after.size == size_after(@replacements) + @kept_after
+    and identical(before[before.size - @kept_after..], after[after.size - @kept_after..])
+}
+
+pub spec fn all_match<Id: Equal + Copy + Owned, Data: PointData>(
+  replacements: [Replacement<Id, Data>],
+  before: [Stroke<Id, Data>],
+  after: [Stroke<Id, Data>],
+) -> Bool {
+  every index, replacement in replacements {
+    replacement.matches(
+      before,
+      size_before(replacements[..index]),
+      after,
+      size_after(replacements[..index]),
+    )
+  }
+}
+
+// Whether a replacement describes the two lists, from a starting index in each.
+pub spec fn Replacement.matches(
+  self,
+  before: [Stroke<Id, Data>],
+  in_before: Int,
+  after: [Stroke<Id, Data>],
+  in_after: Int,
+) -> Bool {
+  (removed_at, added_at) = (in_before + @kept_before, in_after + @kept_before)
+  0 <= in_before
+    and removed_at + @removed.size <= before.size
+    and 0 <= in_after
+    and added_at + @added.size <= after.size
+    and identical(before[in_before..removed_at], after[in_after..added_at])
+    and identical(before[removed_at..removed_at + @removed.size], @removed)
+    and identical(after[added_at..added_at + @added.size], @added)
+}
+
+// How many strokes some replacements account for, before they're made.
+pub spec fn size_before<Id: Equal + Copy + Owned, Data: PointData>(
+  replacements: [Replacement<Id, Data>],
+) -> Int {
+  replacements.sum(replacement => replacement.kept_before + replacement.removed.size)
+}
+
+pub spec fn size_after<Id: Equal + Copy + Owned, Data: PointData>(
+  replacements: [Replacement<Id, Data>],
+) -> Int {
+  replacements.sum(replacement => replacement.kept_before + replacement.added.size)
 }

@@ -104,6 +104,8 @@ fn between(a: F64, b: F64, t: F64) -> F64 { (a + (b - a) * t).clamp(min(a, b), m
 
 // Whether two strokes have the same id, lock and points.
 pub fn Stroke.is_same_as(self, other: Stroke<Id, Data>) -> Bool {
+  claim if identical(self, other) { result }
+
   if not is_same(@id, other.id) or @is_locked != other.is_locked { return false }
   if @points().size != other.points().size { return false }
   for index, point in @points() {
