@@ -33,6 +33,13 @@ pub fn erase<Id: Equal + Copy + Owned, Data: PointData>(
   eraser: Eraser,
   path: [(F64, F64)],
 ) -> Erasure<Id, Data> fails InvalidEraser {
+  claim succeeds
+    == (eraser.is_valid() and path.all(((x, y)) => x.abs() <= 1e12 and y.abs() <= 1e12))
+  claim if succeeds { result.is_made_from(old strokes) }
+  claim if succeeds {
+    identical(stroke.locked(result.strokes), stroke.locked(old strokes))
+  }
+
   var movement = Gesture<Id, Data>.new(strokes, eraser)
   for (x, y) in path { _ = movement.move_to(x, y) }
   movement.finish()

@@ -1,5 +1,5 @@
 // The package's laws. This file is only here for its proofs, and can't be imported.
-import ./eraser { Change, PointData, Stroke }
+import ./eraser { Eraser, PointData, Stroke, erase }
 
 // Generic code is proved for the types that it's given. This one has a float, which may be NaN.
 pub data Tilt { degrees: F64 }
@@ -12,6 +12,21 @@ pub Tilt is PointData {
 
 pub type Ink = List<Stroke<Int, Tilt>>
 
-pub fn apply(change: Change<Int, Tilt>, edit strokes: Ink) { change.apply(edit strokes) }
+// A gesture's change is never refused by the strokes that it was made for. It gives exactly the
+// survivors, its undo gives exactly the originals, and a redo gives the survivors again.
+pub fn apply_undo_redo(original: Ink, eraser: Eraser, path: [(F64, F64)]) -> ProofOnly<Bool> {
+  claim result
 
-pub fn undo(change: Change<Int, Tilt>, edit strokes: Ink) { change.undo(edit strokes) }
+  erasure = erase(original, eraser, path) catch _ { return proof_only(true) }
+  var strokes = copy original
+  erasure.change.apply(edit strokes) catch _ { return proof_only(false) }
+  spec applied = strokes
+  erasure.change.undo(edit strokes) catch _ { return proof_only(false) }
+  spec undone = strokes
+  erasure.change.apply(edit strokes) catch _ { return proof_only(false) }
+  proof_only(
+    identical(applied, erasure.strokes)
+      and identical(undone, original)
+      and identical(strokes, erasure.strokes)
+  )
+}

@@ -114,6 +114,13 @@ pub spec fn Change.turns(self, before: [Stroke<Id, Data>], after: [Stroke<Id, Da
     and identical(before[before.size - @kept_after..], after[after.size - @kept_after..])
 }
 
+// Whether it swaps one unlocked stroke for pieces that have that stroke's id.
+pub spec fn Replacement.is_erasure(self) -> Bool {
+  @removed.size == 1
+    and not @removed[0].is_locked
+    and every piece in @added { identical(piece.id, @removed[0].id) and not piece.is_locked }
+}
+
 pub spec fn all_match<Id: Equal + Copy + Owned, Data: PointData>(
   replacements: [Replacement<Id, Data>],
   before: [Stroke<Id, Data>],

@@ -1,12 +1,12 @@
 // Follows an eraser from when it's put down until it's lifted.
 import vectors { vec2 }
 import ./box_tree { BoxTree }
-import ./change { Change, Replacement }
+import ./change { Change, Replacement, all_match, size_after, size_before }
 import ./crossings { meetings, segment_bounds, trimmed }
 import ./rect { Rect, include }
 import ./shape { Shape, Span, Vec }
 import ./spans { split }
-import ./stroke { PointData, Stroke, is_position, max_coordinate }
+import ./stroke { PointData, Stroke, is_position, locked, max_coordinate }
 import ./sweep { Sweep, least_overlap }
 
 // What goes when the eraser touches a stroke.
@@ -22,6 +22,10 @@ pub data Eraser {
   // A leftover piece is dropped if its center line is no longer than this. The default is half of
   // its stroke's greatest width, and 0 keeps every piece that has any length.
   crumb_length: F64? = none,
+}
+
+pub spec fn Eraser.is_valid(self) -> Bool {
+  0.0 < @radius <= 1e12 and (@crumb_length else 0.0) >= 0.0
 }
 
 // The limit is the same all along a stroke. If it went by each piece's own width, part of a crumb
@@ -53,10 +57,18 @@ pub data Erasure<Id: Equal + Copy + Owned, Data: PointData> {
   change: Change<Id, Data>,
 }
 
+// Whether the survivors are the original strokes, identical and in order, except that each one that
+// the change lists was unlocked, and has its own pieces in its place.
+pub spec fn Erasure.is_made_from(self, originals: [Stroke<Id, Data>]) -> Bool {
+  @change.turns(originals, @strokes)
+    and every replacement in @change.replacements { replacement.is_erasure() }
+}
+
 // One movement of the eraser, from when it's put down until it's lifted.
 pub type Gesture<Id: Equal + Copy + Owned, Data: PointData> {
   eraser: Eraser,
-  originals: List<Stroke<Id, Data>>,
+  // The strokes as they were when the gesture began.
+  pub readonly originals: List<Stroke<Id, Data>>,
   tree: BoxTree,
   // What's left of each stroke that's been touched, by its index. Pieces are only ever cut from an
   // original, so rounding doesn't build up over many small moves.
@@ -65,10 +77,18 @@ pub type Gesture<Id: Equal + Copy + Owned, Data: PointData> {
   // Holds all the ink that's been removed so far.
   pub readonly redraw: Rect? = none,
 }
+  claim every index, _ in @remains {
+    0 <= index < @originals.size and not @originals[index].is_locked
+  }
+  claim every method { identical(@originals, old @originals) }
 
 // The strokes are in drawing order, with the bottom one first.
 pub fn Gesture.new(take originals: List<Stroke<Id, Data>>, eraser: Eraser) -> Gesture<Id, Data>
     fails InvalidEraser {
+  claim if succeeds {
+    identical(result.originals, old originals) and result.remains.is_empty()
+  }
+
   if not (0.0 < eraser.radius <= max_coordinate) { fail InvalidEraser.radius }
   if eraser.crumb_length is some(length) and not (length >= 0.0) { fail InvalidEraser.crumb_length }
   tree = BoxTree.by_place(originals.map(stroke => stroke.bounds()))
@@ -78,6 +98,9 @@ pub fn Gesture.new(take originals: List<Stroke<Id, Data>>, eraser: Eraser) -> Ge
 // Erases along a straight line from the last position, or on the spot if this is the first.
 // Returns the area that this move changed, or none if it changed nothing.
 pub fn Gesture.move_to(edit self, x: F64, y: F64) -> Rect? fails InvalidEraser {
+  claim succeeds == (x.abs() <= 1e12 and y.abs() <= 1e12)
+  claim if fails { identical(self, old self) }
+
   if not is_position(x, y) { fail InvalidEraser.position }
   position = vec2(x, y)
   sweep = Sweep { start: @last_position else position, end: position, radius: @eraser.radius }
@@ -161,10 +184,20 @@ pub fn Gesture.strokes_in(self, area: Rect) -> List<Stroke<Id, Data>> {
 }
 
 // Returns all that the gesture has done. To cancel a gesture instead, drop it, and redraw its
-// `redraw` from the strokes that it began with.
+// `redraw` from its `originals`.
 pub fn Gesture.finish(self) -> Erasure<Id, Data> {
+  claim result.is_made_from(@originals)
+  claim identical(locked(result.strokes), locked(@originals))
+
   var survivors = List<Stroke<Id, Data>>(), replacements = List<Replacement<Id, Data>>(), kept = 0
   for index, stroke in @originals {
+    invariant kept >= 0 and index == size_before(replacements) + kept
+    invariant survivors.size == size_after(replacements) + kept
+    invariant identical(@originals[index - kept..index], survivors[survivors.size - kept..])
+    invariant all_match(replacements, @originals, survivors)
+    invariant every replacement in replacements { replacement.is_erasure() }
+    invariant identical(locked(survivors), locked(@originals[..index]))
+
     if @remains.get(index) is some(spans) {
       pieces = spans.map(span => stroke.piece(span))
       survivors.extend(pieces)

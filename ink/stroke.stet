@@ -77,6 +77,8 @@ pub fn Stroke.bounds(self) -> Rect { @shape.bounds }
 // Cuts out a span. The stroke's own points are kept as they are, and only a new end is
 // interpolated.
 internal fn Stroke.piece(self, span: Span) -> Stroke<Id, Data> {
+  claim identical(result.id, @id) and result.is_locked == @is_locked
+
   (first, after) = span.inner_points()
   var points: List<Point<Data>> = [@point_at(span.start)]
   points.extend(@points()[first..after])
@@ -133,4 +135,10 @@ pub fn is_position(x: F64, y: F64) -> Bool {
 
 fn disc_of<Data: PointData>(point: Point<Data>) -> Disc {
   Disc { center: vec2(point.x, point.y), radius: point.width / 2.0 }
+}
+
+pub spec fn locked<Id: Equal + Copy + Owned, Data: PointData>(
+  strokes: [Stroke<Id, Data>],
+) -> [Stroke<Id, Data>] {
+  strokes.filter(stroke => stroke.is_locked)
 }
