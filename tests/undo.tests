@@ -43,13 +43,15 @@ test "a change can't be made twice, or undone twice" {
   expect change.apply(edit strokes) fails StaleChange {}
 }
 
-type LaterWork = moved | locked | renamed | added | deleted
+type LaterWork = moved | extended | thickened | locked | renamed | added | deleted
 
 test "a change that would overwrite later work is refused, and alters nothing" {
   change = erase(page(), whole, across_the_top).change
   var strokes = page()
   match each(LaterWork.all) {
     :moved => strokes[3] = line("d", [(30.0, 0.0), (31.0, 30.0)])
+    :extended => strokes[3] = line("d", [(30.0, 0.0), (30.0, 30.0), (30.0, 40.0)])
+    :thickened => strokes[3] = line("d", [(30.0, 0.0), (30.0, 30.0)], width: 3.0)
     :locked => strokes[3].is_locked = true
     :renamed => strokes[3] = line("z", [(30.0, 0.0), (30.0, 30.0)])
     :added => strokes.push(line("f", [(0.0, 0.0)]))
