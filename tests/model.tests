@@ -103,6 +103,14 @@ test "a cut takes only the ink that it touches" (seed: Int, is_on_grid: Bool) {
   }
 }
 
+test "a stroke that loses no ink isn't in the change" (seed: Int, is_on_grid: Bool, mode: Mode) {
+  page = scene(seed, is_on_grid)
+  change = erase(page.strokes, Eraser { mode, radius: page.radius }, page.path).change
+  for replacement in change.replacements {
+    expect not are_same(replacement.added, replacement.removed)
+  }
+}
+
 fn spots_at_same_place(stroke: Traced, spot: Point<Place>) -> Int {
   stroke.points().count(point => {
     (point.data.position - spot.data.position).abs() <= 1.0
