@@ -106,6 +106,7 @@ fn between(a: F64, b: F64, t: F64) -> F64 { (a + (b - a) * t).clamp(min(a, b), m
 
 // Whether two strokes have the same id, lock and points.
 pub fn Stroke.is_same_as(self, other: Stroke<Id, Data>) -> Bool {
+  claim result == @is_like(other)
   claim if identical(self, other) { result }
 
   if not is_same(@id, other.id) or @is_locked != other.is_locked { return false }
@@ -118,6 +119,9 @@ pub fn Stroke.is_same_as(self, other: Stroke<Id, Data>) -> Bool {
 }
 
 fn Point.is_same_as(self, other: Point<Data>) -> Bool {
+  // This is about the whole point, so it also covers a field that's added later.
+  claim if self == self { result == (self == other) }
+
   is_same(@x, other.x)
     and is_same(@y, other.y)
     and is_same(@width, other.width)
@@ -141,4 +145,24 @@ pub spec fn locked<Id: Equal + Copy + Owned, Data: PointData>(
   strokes: [Stroke<Id, Data>],
 ) -> [Stroke<Id, Data>] {
   strokes.filter(stroke => stroke.is_locked)
+}
+
+// Whether one stroke can stand in for another, as after it's been saved and loaded again.
+pub spec fn Stroke.is_like(self, other: Stroke<Id, Data>) -> Bool {
+  is_like(@id, other.id)
+    and @is_locked == other.is_locked
+    and @points().size == other.points().size
+    and every index, point in @points() { point.is_like(other.points()[index]) }
+}
+
+pub spec fn Point.is_like(self, other: Point<Data>) -> Bool {
+  is_like(@x, other.x)
+    and is_like(@y, other.y)
+    and is_like(@width, other.width)
+    and is_like(@pressure, other.pressure)
+    and is_like(@data, other.data)
+}
+
+spec fn is_like<T: Equal>(a: T, b: T) -> Bool {
+  if a == a { a == b } else { b != b }
 }

@@ -1,5 +1,5 @@
 import eraser { Eraser, Point, PointData, StaleChange, Stroke, erase }
-import ./drawing { Line, described, line }
+import ./drawing { Line, described, line, point }
 
 const whole = Eraser { mode: :whole, radius: 2.0 }
 const across_the_top: List<(F64, F64)> = [(-50.0, 0.0), (50.0, 0.0)]
@@ -61,6 +61,31 @@ test "a change that would overwrite later work is refused, and alters nothing" {
   before = described(strokes)
   expect change.apply(edit strokes) fails StaleChange {}
   expect described(strokes) == before
+}
+
+test "an undo won't overwrite a piece that differs in one number of one point" {
+  erasure = erase(page(), Eraser { ..whole, mode: :cut }, [(-50.0, 10.0), (50.0, 10.0)])
+  var strokes = erasure.strokes
+  index = each(1, 2, 4, 5)
+  var points = copy strokes[index].points()
+  edit changed = points[each(0, 1)]
+  match each(0..4) {
+    0 => changed.x += 1e-9
+    1 => changed.y += 1e-9
+    2 => changed.width += 1e-9
+    else => changed.pressure -= 1e-9
+  }
+
+  strokes[index] = Line.new(strokes[index].id, points)
+  expect erasure.change.undo(edit strokes) fails StaleChange {}
+  expect strokes.size == 7 and strokes[index].points() == points
+}
+
+test "an undo accepts pieces that were saved and loaded again" {
+  erasure = erase(page(), Eraser { ..whole, mode: :cut }, [(-50.0, 10.0), (50.0, 10.0)])
+  var strokes = erasure.strokes.map(piece => Line.new(piece.id, piece.points()))
+  erasure.change.undo(edit strokes)
+  expect described(strokes) == described(page())
 }
 
 test "an undo keeps later edits to other strokes" {
