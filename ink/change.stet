@@ -30,15 +30,23 @@ pub fn Change.is_empty(self) -> Bool { @replacements.is_empty() }
 
 // Makes the change, for the first time or as a redo. If it fails, the strokes are left alone.
 pub fn Change.apply(self, edit strokes: List<Stroke<Id, Data>>) fails StaleChange {
+  claim succeeds == @fits(old strokes)
+  claim if succeeds { @rewrites(old strokes, strokes) }
   claim if fails { identical(strokes, old strokes) }
   claim every after: List<Stroke<Id, Data>> {
     if @turns(old strokes, after) { succeeds and identical(strokes, after) }
   }
 
+  // Whatever the list has become, no stroke is lost but one that the change lists.
+  claim every stroke in old strokes { is_among(stroke, strokes) or @removes(stroke) }
+
   var changed = List<Stroke<Id, Data>>(), at = 0
   for index, replacement in @replacements {
     invariant at == size_before(@replacements[..index]) and 0 <= at <= strokes.size
     invariant changed.size == size_after(@replacements[..index])
+    invariant all_found(@replacements[..index], strokes)
+    invariant all_written(@replacements[..index], strokes, changed)
+    invariant every stroke in strokes[..at] { is_among(stroke, changed) or @removes(stroke) }
     invariant every after: List<Stroke<Id, Data>> {
       if @turns(strokes, after) {
         changed.size <= after.size and identical(changed, after[..changed.size])
@@ -63,16 +71,28 @@ pub fn Change.apply(self, edit strokes: List<Stroke<Id, Data>>) fails StaleChang
 
 // Takes the change back. If it fails, the strokes are left alone.
 pub fn Change.undo(self, edit strokes: List<Stroke<Id, Data>>) fails StaleChange {
+  claim succeeds == @reversed().fits(old strokes)
+  claim if succeeds { @reversed().rewrites(old strokes, strokes) }
   claim if fails { identical(strokes, old strokes) }
   claim every before: List<Stroke<Id, Data>> {
     if @turns(before, old strokes) { succeeds and identical(strokes, before) }
   }
+
+  // Later work is never lost: only the strokes that the change added can go.
+  claim every stroke in old strokes { is_among(stroke, strokes) or @adds(stroke) }
 
   @reversed().apply(edit strokes)
 }
 
 // Returns the change that undoes this one.
 pub fn Change.reversed(self) -> Change<Id, Data> {
+  claim result.kept_after == @kept_after and result.replacements.size == @replacements.size
+  claim every index, backward in result.replacements {
+    backward.kept_before == @replacements[index].kept_before
+      and identical(backward.removed, @replacements[index].added)
+      and identical(backward.added, @replacements[index].removed)
+  }
+
   claim every before: List<Stroke<Id, Data>> {
     every after: List<Stroke<Id, Data>> {
       if @turns(before, after) { result.turns(after, before) }
@@ -94,6 +114,7 @@ fn are_same<Id: Equal + Copy + Owned, Data: PointData>(
 ) -> Bool {
   require found.size == expected.size
 
+  claim result == are_alike(found, expected)
   claim if identical(found, expected) { result }
 
   for index, stroke in found {
@@ -112,6 +133,95 @@ pub spec fn Change.turns(self, before: [Stroke<Id, Data>], after: [Stroke<Id, Da
     and before.size == size_before(@replacements) + @kept_after
     and after.size == size_after(@replacements) + @kept_after
     and identical(before[before.size - @kept_after..], after[after.size - @kept_after..])
+}
+
+// Whether a list has the length that this change expects, and each stroke that it would remove is
+// like the one that it lists.
+pub spec fn Change.fits(self, before: [Stroke<Id, Data>]) -> Bool {
+  before.size == size_before(@replacements) + @kept_after and all_found(@replacements, before)
+}
+
+// Whether a list is what this change makes of another: the strokes that it passes over, identical
+// even if they've been edited since, and the ones that it adds.
+pub spec fn Change.rewrites(self, before: [Stroke<Id, Data>], after: [Stroke<Id, Data>]) -> Bool {
+  all_written(@replacements, before, after)
+    and before.size == size_before(@replacements) + @kept_after
+    and after.size == size_after(@replacements) + @kept_after
+    and identical(before[before.size - @kept_after..], after[after.size - @kept_after..])
+}
+
+pub spec fn all_found<Id: Equal + Copy + Owned, Data: PointData>(
+  replacements: [Replacement<Id, Data>],
+  before: [Stroke<Id, Data>],
+) -> Bool {
+  every index, replacement in replacements {
+    replacement.is_found(before, size_before(replacements[..index]))
+  }
+}
+
+pub spec fn Replacement.is_found(self, before: [Stroke<Id, Data>], in_before: Int) -> Bool {
+  removed_at = in_before + @kept_before
+  0 <= in_before
+    and removed_at + @removed.size <= before.size
+    and are_alike(before[removed_at..removed_at + @removed.size], @removed)
+}
+
+pub spec fn are_alike<Id: Equal + Copy + Owned, Data: PointData>(
+  found: [Stroke<Id, Data>],
+  expected: [Stroke<Id, Data>],
+) -> Bool {
+  found.size == expected.size and every index, stroke in found { stroke.is_like(expected[index]) }
+}
+
+pub spec fn all_written<Id: Equal + Copy + Owned, Data: PointData>(
+  replacements: [Replacement<Id, Data>],
+  before: [Stroke<Id, Data>],
+  after: [Stroke<Id, Data>],
+) -> Bool {
+  every index, replacement in replacements {
+    replacement.is_written(
+      before,
+      size_before(replacements[..index]),
+      after,
+      size_after(replacements[..index]),
+    )
+  }
+}
+
+// Like `matches`, but says nothing of the strokes that are removed.
+pub spec fn Replacement.is_written(
+  self,
+  before: [Stroke<Id, Data>],
+  in_before: Int,
+  after: [Stroke<Id, Data>],
+  in_after: Int,
+) -> Bool {
+  (removed_at, added_at) = (in_before + @kept_before, in_after + @kept_before)
+  0 <= in_before
+    and removed_at <= before.size
+    and 0 <= in_after
+    and added_at + @added.size <= after.size
+    and identical(before[in_before..removed_at], after[in_after..added_at])
+    and identical(after[added_at..added_at + @added.size], @added)
+}
+
+pub spec fn Change.removes(self, stroke: Stroke<Id, Data>) -> Bool {
+  any replacement in @replacements {
+    any listed in replacement.removed { stroke.is_like(listed) }
+  }
+}
+
+pub spec fn Change.adds(self, stroke: Stroke<Id, Data>) -> Bool {
+  any replacement in @replacements {
+    any listed in replacement.added { stroke.is_like(listed) }
+  }
+}
+
+pub spec fn is_among<Id: Equal + Copy + Owned, Data: PointData>(
+  stroke: Stroke<Id, Data>,
+  strokes: [Stroke<Id, Data>],
+) -> Bool {
+  any other in strokes { identical(other, stroke) }
 }
 
 // Whether it swaps one unlocked stroke for pieces that have that stroke's id.
@@ -144,14 +254,10 @@ pub spec fn Replacement.matches(
   after: [Stroke<Id, Data>],
   in_after: Int,
 ) -> Bool {
-  (removed_at, added_at) = (in_before + @kept_before, in_after + @kept_before)
-  0 <= in_before
+  removed_at = in_before + @kept_before
+  @is_written(before, in_before, after, in_after)
     and removed_at + @removed.size <= before.size
-    and 0 <= in_after
-    and added_at + @added.size <= after.size
-    and identical(before[in_before..removed_at], after[in_after..added_at])
     and identical(before[removed_at..removed_at + @removed.size], @removed)
-    and identical(after[added_at..added_at + @added.size], @added)
 }
 
 // How many strokes some replacements account for, before they're made.
