@@ -85,6 +85,11 @@ Timing is PointData {
 }
 ```
 
+An undo compares your data field by field, and takes a NaN to be the same as a NaN. It can't see
+inside a Map or a record with private fields, so two of those that both hold a NaN count as the
+same. To tell them apart, write `YourType is Same { fn is_same(self, other: YourType) -> Bool { … } }`.
+If your data is generic, its type parameters need the trait `Same` too.
+
 demo/main.stet draws one swipe in each mode:
 
     stet build demo/main.stet -o tmp/demo && tmp/demo > tmp/demo.svg

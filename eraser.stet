@@ -8,9 +8,11 @@ pub module
 import ./ink/change
 import ./ink/gesture
 import ./ink/rect
+import ./ink/same
 import ./ink/stroke
 
 pub trait PointData = stroke.PointData
+pub trait Same = same.Same
 pub type NoData = stroke.NoData
 pub type Point<Data: PointData> = stroke.Point<Data>
 pub type Stroke<Id: Equal + Copy + Owned, Data: PointData> = stroke.Stroke<Id, Data>

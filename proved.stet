@@ -1,12 +1,12 @@
 // The package's laws. This file is only here for its proofs, and can't be imported.
 import ./eraser { Eraser, PointData, Stroke, erase }
 
-// Generic code is proved for the types that it's given. This one has a float, which may be NaN.
-pub data Tilt { degrees: F64 }
+// Generic code is proved for the types that it's given. This one's floats may be NaN.
+pub data Tilt { degrees: F64, heading: F64 }
 
 pub Tilt is PointData {
   fn blend(self, next: Tilt, t: F64) -> Tilt {
-    Tilt { degrees: @degrees + (next.degrees - @degrees) * t }
+    Tilt { degrees: @degrees + (next.degrees - @degrees) * t, heading: @heading }
   }
 }
 
@@ -30,3 +30,13 @@ pub fn apply_undo_redo(original: Ink, eraser: Eraser, path: [(F64, F64)]) -> Pro
       and identical(strokes, erasure.strokes)
   )
 }
+
+// A NaN in one field of a point's data doesn't hide an edit to another.
+pub proof fn data_is_compared_by_field(a: Stroke<Int, Tilt>, b: Stroke<Int, Tilt>, index: Size) {
+  require a.is_same_as(b), index < a.points().size, index < b.points().size
+
+  claim is_unedited(a.points()[index].data.degrees, b.points()[index].data.degrees)
+  claim is_unedited(a.points()[index].data.heading, b.points()[index].data.heading)
+}
+
+spec fn is_unedited(a: F64, b: F64) -> Bool { a == b or (a.is_nan() and b.is_nan()) }

@@ -1,6 +1,7 @@
 // Strokes and their points, as callers supply them.
 import vectors { vec2 }
 import ./rect { Rect }
+import ./same { Same, is_same_whole }
 import ./shape { Disc, Shape, Span, locate }
 
 // No coordinate, width or radius may be larger than this. Further out, an F64 is too coarse to
@@ -8,7 +9,7 @@ import ./shape { Disc, Shape, Span, locate }
 pub const max_coordinate = 1e12
 
 // What a caller keeps with each point, such as a time or a tilt.
-pub trait PointData: Copy + Owned + Equal {
+pub trait PointData: Copy + Owned + Equal + Same {
   // Returns the data for a new point, the fraction t of the way to the next one.
   blend(self, next: Self, t: F64) -> Self
 }
@@ -109,7 +110,7 @@ pub fn Stroke.is_same_as(self, other: Stroke<Id, Data>) -> Bool {
   claim result == @is_like(other)
   claim if identical(self, other) { result }
 
-  if not is_same(@id, other.id) or @is_locked != other.is_locked { return false }
+  if not is_same_whole(@id, other.id) or @is_locked != other.is_locked { return false }
   if @points().size != other.points().size { return false }
   for index, point in @points() {
     if not point.is_same_as(other.points()[index]) { return false }
@@ -122,16 +123,12 @@ fn Point.is_same_as(self, other: Point<Data>) -> Bool {
   // This is about the whole point, so it also covers a field that's added later.
   claim if self == self { result == (self == other) }
 
-  is_same(@x, other.x)
-    and is_same(@y, other.y)
-    and is_same(@width, other.width)
-    and is_same(@pressure, other.pressure)
-    and is_same(@data, other.data)
+  is_same_whole(@x, other.x)
+    and is_same_whole(@y, other.y)
+    and is_same_whole(@width, other.width)
+    and is_same_whole(@pressure, other.pressure)
+    and @data.is_same(other.data)
 }
-
-// A caller's data may hold a NaN, as for a tilt that the pen didn't report. Then it isn't equal to
-// itself, and with a plain `==` its stroke could never be undone.
-fn is_same<T: Equal>(a: T, b: T) -> Bool { a == b or (a != a and b != b) }
 
 pub fn is_position(x: F64, y: F64) -> Bool {
   x.abs() <= max_coordinate and y.abs() <= max_coordinate
@@ -160,7 +157,7 @@ pub spec fn Point.is_like(self, other: Point<Data>) -> Bool {
     and is_like(@y, other.y)
     and is_like(@width, other.width)
     and is_like(@pressure, other.pressure)
-    and is_like(@data, other.data)
+    and @data.is_same(other.data)
 }
 
 spec fn is_like<T: Equal>(a: T, b: T) -> Bool {

@@ -1,0 +1,100 @@
+// Point data that holds a NaN isn't equal to itself, and still has to be told from other data.
+import eraser { Eraser, Point, PointData, Same, StaleChange, Stroke, erase }
+
+type Grip = loose | firm(F64, Int)
+
+data Reading {
+  tilt: F64 = F64.nan(),
+  ms: Int = 0,
+  tool: Text = "nib",
+  twist: F32? = F32.nan(),
+  grip: Grip = :firm(F64.nan(), 1),
+  history: List<F64> = [F64.nan(), 1.0],
+  axes: [F64; 2] = [F64.nan(), 1.0],
+  extra: Frozen<(F64, Int)> = Frozen.of((F64.nan(), 1)),
+  tags: Map<Text, Int> = Map(),
+}
+
+Reading is PointData {
+  fn blend(self, _next: Reading, _t: F64) -> Reading { self }
+}
+
+fn with_data<Data: PointData>(stroke: Stroke<Int, Data>, data: Data) -> Stroke<Int, Data> {
+  Stroke<Int, Data>.new(stroke.id, stroke.points().map(point => Point { ..point, data }))
+}
+
+// Cuts a stroke, rebuilds its first piece with other data, and undoes the cut.
+fn undo_after_edit<Data: PointData>(data: Data, edited: Data) {
+  points = [0.0, 100.0].map(x => Point { x, y: 0.0, width: 2.0, data })
+  erasure =
+    erase([Stroke<Int, Data>.new(1, points)], Eraser { mode: :cut, radius: 4.0 }, [(50.0, 0.0)])
+  var strokes = erasure.strokes
+  strokes[0] = with_data(strokes[0], edited)
+  erasure.change.undo(edit strokes)
+}
+
+test "data that's full of NaNs can be undone" {
+  expect undo_after_edit(Reading {}, Reading {}) succeeds
+}
+
+test "a NaN in a point's data doesn't hide a later edit to the rest of it" {
+  edited = each(
+    Reading { tilt: 0.0 },
+    Reading { ms: 1 },
+    Reading { tool: "tip" },
+    Reading { twist: none },
+    Reading { twist: 0.0 },
+    Reading { grip: :loose },
+    Reading { grip: :firm(F64.nan(), 2) },
+    Reading { history: [F64.nan()] },
+    Reading { history: [F64.nan(), 2.0] },
+    Reading { axes: [F64.nan(), 2.0] },
+    Reading { extra: Frozen.of((F64.nan(), 2)) },
+    Reading { tags: Map.of_pairs([("layer", 1)]) },
+  )
+
+  expect undo_after_edit(Reading {}, edited) fails StaleChange {}
+  expect undo_after_edit(edited, Reading {}) fails StaleChange {}
+}
+
+data Tagged<T: Same + Copy + Owned> { tilt: F64, tag: T }
+
+Tagged<T> is PointData {
+  fn blend(self, _next: Self, _t: F64) -> Self { self }
+}
+
+test "generic data is compared by its fields too" {
+  data = Tagged { tilt: F64.nan(), tag: 1 }
+  expect undo_after_edit(data, data) succeeds
+  expect undo_after_edit(data, Tagged { ..data, tag: 2 }) fails StaleChange {}
+}
+
+type Private { tilt: F64, ms: Int }
+
+Private is PointData {
+  fn blend(self, _next: Private, _t: F64) -> Private { self }
+}
+
+test "data with private fields is compared as a whole" {
+  (plain, unknown) = (Private { tilt: 1.0, ms: 1 }, Private { tilt: F64.nan(), ms: 1 })
+  expect undo_after_edit(unknown, unknown) succeeds
+  expect undo_after_edit(plain, plain) succeeds
+  expect undo_after_edit(plain, unknown) fails StaleChange {}
+  expect undo_after_edit(plain, Private { ..plain, ms: 2 }) fails StaleChange {}
+}
+
+type Careful { tilt: F64, ms: Int }
+
+Careful is PointData {
+  fn blend(self, _next: Careful, _t: F64) -> Careful { self }
+}
+
+Careful is Same {
+  fn is_same(self, other: Careful) -> Bool { Same.is_same((@tilt, @ms), (other.tilt, other.ms)) }
+}
+
+test "data with private fields can say how it's compared" {
+  data = Careful { tilt: F64.nan(), ms: 1 }
+  expect undo_after_edit(data, data) succeeds
+  expect undo_after_edit(data, Careful { ..data, ms: 2 }) fails StaleChange {}
+}
