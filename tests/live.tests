@@ -22,6 +22,15 @@ test "a move's area is redrawn from just the strokes and pieces that reach it" {
   expect described(gesture.strokes_in(area)) == "under 50,-20 50,20; a 55,0 100,0"
 }
 
+test "a piece is drawn wherever its ink is, even at the edge of the area" {
+  var gesture = start()
+  _ = gesture.move_to(20.0, 0.0)
+  (x, y) = each((25.0, 0.0), (80.0, 1.0), (80.0, -1.0), (101.0, 0.0))
+  spot = Rect { min_x: x, min_y: y, max_x: x, max_y: y }
+  expect described(gesture.strokes_in(spot)) == "a 25,0 100,0"
+  expect gesture.strokes_in(Rect { min_x: 17.0, min_y: -9.0, max_x: 23.0, max_y: 9.0 }).is_empty()
+}
+
 test "what's shown during a gesture is what finishing it would give" {
   var gesture = start()
   for x in [20.0, 30.0, 200.0] {

@@ -6,7 +6,7 @@ import ./scenes { Place, Scene, Traced, scene, stretches }
 // The model has no opinion of ink that's this close to the eraser's edge.
 const doubt = 1e-4
 
-fn point_at(stroke: Traced, position: F64) -> Point<Place> {
+pub fn point_at(stroke: Traced, position: F64) -> Point<Place> {
   points = stroke.points()
   index = position.floor().to_int() else panic("a position is finite")
   a = points[index]
@@ -21,7 +21,7 @@ fn point_at(stroke: Traced, position: F64) -> Point<Place> {
   }
 }
 
-fn spots(stroke: Traced) -> List<Point<Place>> {
+pub fn spots(stroke: Traced) -> List<Point<Place>> {
   List.filled_by((stroke.points().size - 1) * 16 + 1, step => point_at(stroke, F64(step) / 16.0))
 }
 
@@ -40,11 +40,11 @@ fn gap(spot: Point<Place>, page: Scene) -> F64 {
   least - page.radius - spot.width / 2.0
 }
 
-fn covers(left: [(F64, F64)], spot: Point<Place>) -> Bool {
+pub fn covers(left: [(F64, F64)], spot: Point<Place>) -> Bool {
   left.any(((start, end)) => start <= spot.data.position <= end)
 }
 
-fn holds(area: Rect?, spot: Point<Place>) -> Bool {
+pub fn holds(area: Rect?, spot: Point<Place>) -> Bool {
   reach = spot.width / 2.0 - 1e-9
   area is some(rect)
     and rect.min_x <= spot.x - reach
@@ -60,7 +60,7 @@ fn is_near(a: Point<Place>, b: Point<Place>) -> Bool {
     and a.pressure.is_near(b.pressure, 1e-9)
 }
 
-fn are_same(a: [Traced], b: [Traced]) -> Bool {
+pub fn are_same(a: [Traced], b: [Traced]) -> Bool {
   a.map(stroke => (stroke.id, stroke.is_locked, copy stroke.points()))
     == b.map(stroke => (stroke.id, stroke.is_locked, copy stroke.points()))
 }
@@ -189,7 +189,7 @@ test "a run of gestures can be undone and redone" (
 }
 
 // The length of a stroke's line up to a position.
-fn distance_to(stroke: Traced, position: F64) -> F64 {
+pub fn distance_to(stroke: Traced, position: F64) -> F64 {
   var distance = 0.0
   for point in stroke.points() {
     if point.data.position >= position { break }

@@ -1,4 +1,4 @@
-import eraser { Eraser, Point, PointData, StaleChange, Stroke, erase }
+import eraser { Eraser, Point, PointData, Rect, StaleChange, Stroke, erase }
 import ./drawing { Line, described, line, point }
 
 const whole = Eraser { mode: :whole, radius: 2.0 }
@@ -25,6 +25,17 @@ test "one change does, undoes and redoes a whole gesture" {
     erasure.change.undo(edit strokes)
     expect described(strokes) == described(page())
   }
+}
+
+test "a change's reverse redraws the same area, and reverses back to it" {
+  erasure = erase(page(), whole, across_the_top)
+  backward = erasure.change.reversed()
+  expect backward.redraw == Rect { min_x: 9.0, min_y: -1.0, max_x: 31.0, max_y: 31.0 }
+  var strokes = copy erasure.strokes
+  backward.apply(edit strokes)
+  expect described(strokes) == described(page())
+  backward.reversed().apply(edit strokes)
+  expect described(strokes) == described(erasure.strokes)
 }
 
 test "a change holds only the strokes that were touched" {
