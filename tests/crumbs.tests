@@ -1,5 +1,7 @@
-import eraser { Eraser, erase }
-import ./drawing { Line, described, line }
+import eraser { Eraser, Mode, erase }
+import ./drawing { Line, described, line, point }
+import ./model { are_same, distance_to }
+import ./scenes { scene }
 
 const cut = Eraser { mode: :cut, radius: 4.0 }
 
@@ -8,6 +10,19 @@ fn rule() -> List<Line> { [line("a", [(0.0, 0.0), (64.0, 0.0)])] }
 test "by default, a crumb is no longer than half of the stroke's width" {
   expect described(erase(rule(), cut, [(6.0, 0.0)]).strokes) == "a 11,0 64,0"
   expect described(erase(rule(), cut, [(6.1, 0.0)]).strokes) == "a 0,0 1.1,0; a 11.1,0 64,0"
+}
+
+test "the default goes by the stroke's greatest width, wherever that is" {
+  var points = [0.0, 10.0, 40.0, 60.0, 90.0, 100.0].map(x => point(x, 0.0))
+  points[each(0, 2, 3)].width = 8.0
+  page = [Line.new("a", points)]
+  expect erase(page, cut, [(91.1, 0.0)]).strokes.size == 1
+  expect erase(page, cut, [(90.9, 0.0)]).strokes.size == 2
+
+  points.reverse()
+  backward = [Line.new("a", points)]
+  expect erase(backward, cut, [(91.1, 0.0)]).strokes.size == 1
+  expect erase(backward, cut, [(90.9, 0.0)]).strokes.size == 2
 }
 
 test "a crumb between two cuts goes too" {
@@ -41,4 +56,23 @@ test "a crumb's length can't be negative" {
     Eraser { ..cut, crumb_length: each(-1.0, F64.nan()) },
     [],
   ) fails :crumb_length
+}
+
+test "a gesture drops exactly the short pieces of the strokes that it touched" (
+  seed: Int,
+  mode: Mode,
+  given: u8?,
+) {
+  page = scene(seed, is_on_grid: false)
+  tool = Eraser { mode, radius: page.radius, crumb_length: given.map(n => F64(n % 16)) }
+  with_crumbs = erase(page.strokes, Eraser { ..tool, crumb_length: 0.0 }, page.path)
+  wanted = with_crumbs.strokes.filter(piece => {
+    original = page.strokes[piece.id]
+    (first, last) = (piece.points()[0], piece.points()[piece.points().size - 1])
+    length = distance_to(original, last.data.position) - distance_to(original, first.data.position)
+    widest = original.points().map(at => at.width).max() else panic("a stroke has a point")
+    are_same([piece], [original]) or length > (tool.crumb_length else widest / 2.0)
+  })
+
+  expect are_same(erase(page.strokes, tool, page.path).strokes, wanted)
 }
