@@ -38,11 +38,17 @@ pub fn erase<Id: Equal + Copy + Owned, Data: PointData>(
   claim succeeds
     == (eraser.is_valid() and path.all(((x, y)) => x.abs() <= 1e12 and y.abs() <= 1e12))
   claim if succeeds { result.is_made_from(old strokes) }
+  claim if succeeds { result.lists_only_touched(path, eraser.radius) }
   claim if succeeds {
     identical(stroke.locked(result.strokes), stroke.locked(old strokes))
   }
 
   var movement = Gesture<Id, Data>.new(strokes, eraser)
-  for (x, y) in path { _ = movement.move_to(x, y) }
+  for index, (x, y) in path {
+    invariant identical(movement.path, path[..index])
+
+    _ = movement.move_to(x, y)
+  }
+
   movement.finish()
 }

@@ -64,6 +64,25 @@ pub spec fn Erasure.is_made_from(self, originals: [Stroke<Id, Data>]) -> Bool {
     and every replacement in @change.replacements { replacement.is_erasure() }
 }
 
+// Whether the eraser touched each stroke that the change lists.
+pub spec fn Erasure.lists_only_touched(self, path: [(F64, F64)], radius: F64) -> Bool {
+  every replacement in @change.replacements {
+    every stroke in replacement.removed { is_touched(stroke.shape, path, radius) }
+  }
+}
+
+pub spec fn is_touched(shape: Shape, path: [(F64, F64)], radius: F64) -> Bool {
+  any index in 0..path.size { sweep_to(path, index, radius).overlaps(shape) }
+}
+
+// The ground that the eraser covers on its way to one of a path's positions.
+spec fn sweep_to(path: [(F64, F64)], index: Int, radius: F64) -> Sweep {
+  require 0 <= index < path.size
+
+  (start, end) = (path[max(index - 1, 0)], path[index])
+  Sweep { start: vec2(start.0, start.1), end: vec2(end.0, end.1), radius }
+}
+
 // One movement of the eraser, from when it's put down until it's lifted.
 pub type Gesture<Id: Equal + Copy + Owned, Data: PointData> {
   eraser: Eraser,
@@ -74,19 +93,30 @@ pub type Gesture<Id: Equal + Copy + Owned, Data: PointData> {
   // original, so rounding doesn't build up over many small moves.
   remains: Map<Int, List<Span>> = Map(),
   last_position: Vec? = none,
+  // Every position so far, which only the claims need.
+  pub readonly path: ProofOnly<List<(F64, F64)>> = proof_only([]),
   // Holds all the ink that's been removed so far.
   pub readonly redraw: Rect? = none,
 }
   claim every index, _ in @remains {
     0 <= index < @originals.size and not @originals[index].is_locked
   }
-  claim every method { identical(@originals, old @originals) }
+  claim every index, _ in @remains { is_touched(@originals[index].shape, @path, @eraser.radius) }
+  claim @eraser.is_valid()
+  claim identical(@last_position, @path.last().map(((x, y)) => vec2(x, y)))
+  claim every method {
+    identical(@originals, old @originals) and identical(@eraser, old @eraser)
+  }
 
 // The strokes are in drawing order, with the bottom one first.
 pub fn Gesture.new(take originals: List<Stroke<Id, Data>>, eraser: Eraser) -> Gesture<Id, Data>
     fails InvalidEraser {
+  claim succeeds == eraser.is_valid()
   claim if succeeds {
-    identical(result.originals, old originals) and result.remains.is_empty()
+    identical(result.originals, old originals)
+      and identical(result.eraser, eraser)
+      and result.remains.is_empty()
+      and result.path.is_empty()
   }
 
   if not (0.0 < eraser.radius <= max_coordinate) { fail InvalidEraser.radius }
@@ -100,11 +130,13 @@ pub fn Gesture.new(take originals: List<Stroke<Id, Data>>, eraser: Eraser) -> Ge
 pub fn Gesture.move_to(edit self, x: F64, y: F64) -> Rect? fails InvalidEraser {
   claim succeeds == (x.abs() <= 1e12 and y.abs() <= 1e12)
   claim if fails { identical(self, old self) }
+  claim if succeeds { identical(@path, old @path + [(x, y)]) }
 
   if not is_position(x, y) { fail InvalidEraser.position }
   position = vec2(x, y)
   sweep = Sweep { start: @last_position else position, end: position, radius: @eraser.radius }
   @last_position = position
+  @path = proof_only(@path + [(x, y)])
 
   var changed: Rect? = none
   for index in @tree.find(box => sweep.may_reach(box)) {
@@ -117,6 +149,11 @@ pub fn Gesture.move_to(edit self, x: F64, y: F64) -> Rect? fails InvalidEraser {
 
 // Sweeps one stroke, and returns the bounds of the ink that it lost.
 fn Gesture.erase_from(edit self, index: Int, sweep: Sweep) -> Rect? {
+  proved require not @path.is_empty()
+  proved require identical(sweep, sweep_to(@path, @path.size - 1, @eraser.radius))
+
+  claim identical(@path, old @path)
+
   stroke = @originals[index]
   if stroke.is_locked { return none }
   touches = sweep.touches(stroke.shape)
@@ -187,6 +224,7 @@ pub fn Gesture.strokes_in(self, area: Rect) -> List<Stroke<Id, Data>> {
 // `redraw` from its `originals`.
 pub fn Gesture.finish(self) -> Erasure<Id, Data> {
   claim result.is_made_from(@originals)
+  claim result.lists_only_touched(@path, @eraser.radius)
   claim identical(locked(result.strokes), locked(@originals))
 
   var survivors = List<Stroke<Id, Data>>(), replacements = List<Replacement<Id, Data>>(), kept = 0
@@ -196,6 +234,10 @@ pub fn Gesture.finish(self) -> Erasure<Id, Data> {
     invariant identical(@originals[index - kept..index], survivors[survivors.size - kept..])
     invariant all_match(replacements, @originals, survivors)
     invariant every replacement in replacements { replacement.is_erasure() }
+    invariant every replacement in replacements {
+      every removed in replacement.removed { is_touched(removed.shape, @path, @eraser.radius) }
+    }
+
     invariant identical(locked(survivors), locked(@originals[..index]))
 
     if @remains.get(index) is some(spans) {

@@ -50,6 +50,7 @@ pub type Shape {
   pub readonly bounds: Rect,
   pub readonly greatest_radius: F64,
 }
+  claim not @discs.is_empty()
 
 pub fn Shape.new(take discs: List<Disc>) -> Shape {
   require not discs.is_empty()
@@ -82,6 +83,8 @@ fn run_bounds(discs: [Disc]) -> List<Rect> {
 // Returns the indexes of the segments whose ink may be in some region, in order. `may_reach` has to
 // be true of every rectangle that overlaps the region.
 pub fn Shape.segments_near(self, may_reach: fn(Rect) -> Bool) -> List<Int> {
+  claim every index in result { index < @segment_count() }
+
   var indexes = List<Int>()
   for run in @runs.find(may_reach) {
     start = run * run_length

@@ -32,8 +32,12 @@ pub fn Sweep.may_reach(self, box: Rect) -> Bool {
 
 // Returns the stretches of a stroke whose ink the sweep overlaps, in order.
 pub fn Sweep.touches(self, shape: Shape) -> List<Span> {
+  claim if @radius > 0.0 and not result.is_empty() { @overlaps(shape) }
+
   var spans = List<Span>()
   for index in shape.segments_near(box => @may_reach(box)) {
+    invariant if @radius > 0.0 and not spans.is_empty() { @overlaps(shape) }
+
     (first, second) = shape.segment(index)
     part = @touched_part(first, second) else continue
     spans.push(Span { start: F64(index) + part.start, end: F64(index) + part.end })
@@ -45,6 +49,8 @@ pub fn Sweep.touches(self, shape: Shape) -> List<Span> {
 // Returns the touched part of one segment, as fractions of it. The gap is a convex function of the
 // fraction, so there's at most one such part, and its middle is at least half as deep as any of it.
 fn Sweep.touched_part(self, first: Disc, second: Disc) -> Span? {
+  claim if @radius > 0.0 and result is not none { @overlaps_between(first, second) }
+
   start = try @first_contact(first, second)
   end = 1.0 - try @first_contact(second, first)
   depth = -@clearance(first.mix(second, (start + end) / 2.0)).gap
@@ -56,8 +62,12 @@ fn Sweep.touched_part(self, first: Disc, second: Disc) -> Span? {
 // This is Newton's method, which can't step over the root of a convex function. Solving the
 // quadratics instead would need special cases for dots, parallel lines and steep tapers.
 fn Sweep.first_contact(self, first: Disc, second: Disc) -> F64? {
+  claim if result is some(fraction) { not (fraction < 0.0 or fraction > 1.0) }
+
   var t = 0.0
   for _ in 0..max_steps {
+    invariant not (t < 0.0 or t > 1.0)
+
     clearance = @clearance(first.mix(second, t))
     if clearance.gap <= 0.0 { break }
     closing = second.radius - first.radius - clearance.outward.dot(second.center - first.center)
@@ -84,4 +94,18 @@ fn Sweep.clearance(self, disc: Disc) -> Clearance {
   }
 
   Clearance { gap: away.length() - @radius - disc.radius, outward: away.normalize_or_zero() }
+}
+
+// Whether the ink at some spot on a stroke overlaps the ground that a sweep covers. This goes by
+// the distance alone, and not by how the code searches for such a spot.
+pub spec fn Sweep.overlaps(self, shape: Shape) -> Bool {
+  any index in 0..shape.segment_count() {
+    @overlaps_between(shape.segment(index).0, shape.segment(index).1)
+  }
+}
+
+spec fn Sweep.overlaps_between(self, first: Disc, second: Disc) -> Bool {
+  any t: F64 {
+    0.0 <= t <= 1.0 and @clearance(first.mix(second, t)).gap < 0.0
+  }
 }

@@ -111,6 +111,36 @@ test "a stroke that loses no ink isn't in the change" (seed: Int, is_on_grid: Bo
   }
 }
 
+test "a stroke that's clear of the eraser isn't in the change" (
+  seed: Int,
+  is_on_grid: Bool,
+  mode: Mode,
+) {
+  page = scene(seed, is_on_grid)
+  change = erase(page.strokes, Eraser { mode, radius: page.radius }, page.path).change
+  for replacement in change.replacements { expect least_gap(replacement.removed[0], page) < 0.0 }
+}
+
+// Along one segment, the gap to one move has a single dip, so a search by thirds finds its bottom.
+fn least_gap(stroke: Traced, page: Scene) -> F64 {
+  var least = gap(stroke.points()[0], page)
+  for index, end in page.path {
+    move = Scene { ..page, strokes: [], path: [page.path[max(index - 1, 0)], end] }
+    for segment in 1..stroke.points().size {
+      var low = F64(segment - 1), high = F64(segment)
+      for _ in 0..50 {
+        (a, b) = (low + (high - low) / 3.0, high - (high - low) / 3.0)
+        is_rising = gap(point_at(stroke, a), move) < gap(point_at(stroke, b), move)
+        if is_rising { high = b } else { low = a }
+      }
+
+      least = min(least, gap(point_at(stroke, low), move))
+    }
+  }
+
+  least
+}
+
 fn spots_at_same_place(stroke: Traced, spot: Point<Place>) -> Int {
   stroke.points().count(point => {
     (point.data.position - spot.data.position).abs() <= 1.0
