@@ -39,6 +39,7 @@ pub fn erase<Id: Equal + Copy + Owned, Data: PointData>(
     == (eraser.is_valid() and path.all(((x, y)) => x.abs() <= 1e12 and y.abs() <= 1e12))
   claim if succeeds { result.is_made_from(old strokes) }
   claim if succeeds { result.lists_only_touched(path, eraser.radius) }
+  claim if succeeds { identical(result.change.redraw, result.redraw) }
   claim if succeeds {
     identical(stroke.locked(result.strokes), stroke.locked(old strokes))
   }

@@ -86,6 +86,7 @@ pub fn Change.undo(self, edit strokes: List<Stroke<Id, Data>>) fails StaleChange
 
 // Returns the change that undoes this one.
 pub fn Change.reversed(self) -> Change<Id, Data> {
+  claim identical(result.redraw, @redraw)
   claim result.kept_after == @kept_after and result.replacements.size == @replacements.size
   claim every index, backward in result.replacements {
     backward.kept_before == @replacements[index].kept_before

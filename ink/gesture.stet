@@ -3,9 +3,9 @@ import vectors { vec2 }
 import ./box_tree { BoxTree }
 import ./change { Change, Replacement, all_match, size_after, size_before }
 import ./crossings { meetings, segment_bounds, trimmed }
-import ./rect { Rect, include }
+import ./rect { Rect, holds, include }
 import ./shape { Shape, Span, Vec }
-import ./spans { split }
+import ./spans { has_ink, split }
 import ./stroke { PointData, Stroke, is_position, locked, max_coordinate }
 import ./sweep { Sweep, least_overlap }
 
@@ -71,18 +71,6 @@ pub spec fn Erasure.lists_only_touched(self, path: [(F64, F64)], radius: F64) ->
   }
 }
 
-pub spec fn is_touched(shape: Shape, path: [(F64, F64)], radius: F64) -> Bool {
-  any index in 0..path.size { sweep_to(path, index, radius).overlaps(shape) }
-}
-
-// The ground that the eraser covers on its way to one of a path's positions.
-spec fn sweep_to(path: [(F64, F64)], index: Int, radius: F64) -> Sweep {
-  require 0 <= index < path.size
-
-  (start, end) = (path[max(index - 1, 0)], path[index])
-  Sweep { start: vec2(start.0, start.1), end: vec2(end.0, end.1), radius }
-}
-
 // One movement of the eraser, from when it's put down until it's lifted.
 pub type Gesture<Id: Equal + Copy + Owned, Data: PointData> {
   eraser: Eraser,
@@ -132,6 +120,12 @@ pub fn Gesture.move_to(edit self, x: F64, y: F64) -> Rect? fails InvalidEraser {
   claim if fails { identical(self, old self) }
   claim if succeeds { identical(@path, old @path + [(x, y)]) }
 
+  // A move erases nothing outside the area that it returns, and the gesture's area takes that in.
+  claim if succeeds { @differs_only_in(result, old @remains) }
+  claim if succeeds and result is none { identical(@remains, old @remains) }
+  claim if succeeds and result is some(area) { holds(@redraw, area) }
+  claim if old @redraw is some(area) { holds(@redraw, area) }
+
   if not is_position(x, y) { fail InvalidEraser.position }
   position = vec2(x, y)
   sweep = Sweep { start: @last_position else position, end: position, radius: @eraser.radius }
@@ -140,6 +134,9 @@ pub fn Gesture.move_to(edit self, x: F64, y: F64) -> Rect? fails InvalidEraser {
 
   var changed: Rect? = none
   for index in @tree.find(box => sweep.may_reach(box)) {
+    invariant @differs_only_in(changed, old @remains)
+    invariant if changed is none { identical(@remains, old @remains) }
+
     if @erase_from(index, sweep) is some(area) { include(edit changed, area) }
   }
 
@@ -152,7 +149,9 @@ fn Gesture.erase_from(edit self, index: Int, sweep: Sweep) -> Rect? {
   proved require not @path.is_empty()
   proved require identical(sweep, sweep_to(@path, @path.size - 1, @eraser.radius))
 
-  claim identical(@path, old @path)
+  claim identical(@path, old @path) and identical(@redraw, old @redraw)
+  claim @differs_only_in(result, old @remains)
+  claim if result is none { identical(@remains, old @remains) }
 
   stroke = @originals[index]
   if stroke.is_locked { return none }
@@ -167,7 +166,16 @@ fn Gesture.erase_from(edit self, index: Int, sweep: Sweep) -> Rect? {
   parts.drop_where(span => stroke.shape.length_of(span) <= crumb_length)
 
   var area: Rect? = none
-  for span in parts.lost { include(edit area, stroke.shape.bounds_of(span)) }
+  for done, span in parts.lost {
+    invariant every at: F64 {
+      if has_ink(parts.lost[..done], at) { holds_ink(area, stroke.shape, at) }
+    }
+
+    invariant done == 0 or area is not none
+
+    include(edit area, stroke.shape.bounds_of(span))
+  }
+
   @remains[index] = parts.kept
   area
 }
@@ -224,6 +232,7 @@ pub fn Gesture.strokes_in(self, area: Rect) -> List<Stroke<Id, Data>> {
 // `redraw` from its `originals`.
 pub fn Gesture.finish(self) -> Erasure<Id, Data> {
   claim result.is_made_from(@originals)
+  claim identical(result.redraw, @redraw) and identical(result.change.redraw, @redraw)
   claim result.lists_only_touched(@path, @eraser.radius)
   claim identical(locked(result.strokes), locked(@originals))
 
@@ -253,4 +262,42 @@ pub fn Gesture.finish(self) -> Erasure<Id, Data> {
 
   change = Change { replacements, kept_after: kept, redraw: @redraw }
   Erasure { strokes: survivors, redraw: @redraw, change }
+}
+
+// The claims above are written in terms of these definitions, which are never compiled.
+
+pub spec fn is_touched(shape: Shape, path: [(F64, F64)], radius: F64) -> Bool {
+  any index in 0..path.size { sweep_to(path, index, radius).overlaps(shape) }
+}
+
+// The ground that the eraser covers on its way to one of a path's positions.
+spec fn sweep_to(path: [(F64, F64)], index: Int, radius: F64) -> Sweep {
+  require 0 <= index < path.size
+
+  (start, end) = (path[max(index - 1, 0)], path[index])
+  Sweep { start: vec2(start.0, start.1), end: vec2(end.0, end.1), radius }
+}
+
+// Whether no ink has come back since an earlier state, and an area holds all that has gone.
+spec fn Gesture.differs_only_in(self, area: Rect?, earlier: Map<Int, List<Span>>) -> Bool {
+  every index, stroke in @originals {
+    every at: F64 {
+      if is_left(earlier.get(index), stroke.shape, at) {
+        is_left(@remains.get(index), stroke.shape, at) or holds_ink(area, stroke.shape, at)
+      } else {
+        not is_left(@remains.get(index), stroke.shape, at)
+      }
+    }
+  }
+}
+
+spec fn is_left(remains: List<Span>?, shape: Shape, at: F64) -> Bool {
+  if remains is some(spans) { has_ink(spans, at) } else { shape.extent().has(at) }
+}
+
+// Whether an area holds the bounds of some stretch of a stroke that includes a position.
+spec fn holds_ink(area: Rect?, shape: Shape, at: F64) -> Bool {
+  any span: Span {
+    span.has(at) and shape.bounds_of(span) returns _ and holds(area, shape.bounds_of(span))
+  }
 }

@@ -4,6 +4,8 @@ pub data Rect { min_x: F64, min_y: F64, max_x: F64, max_y: F64 }
 
 // Returns the smallest rectangle that holds both.
 pub fn Rect.union(self, other: Rect) -> Rect {
+  claim result.holds(self) and result.holds(other)
+
   Rect {
     min_x: min(@min_x, other.min_x),
     min_y: min(@min_y, other.min_y),
@@ -32,5 +34,21 @@ pub fn Rect.overlaps(self, other: Rect) -> Bool {
 
 // Makes an area, which may be none so far, large enough to hold another.
 pub fn include(edit area: Rect?, more: Rect) {
+  claim area is not none and holds(area, more)
+  claim every inner: Rect {
+    if holds(old area, inner) { holds(area, inner) }
+  }
+
   area = if area is some(so_far) { so_far.union(more) } else { more }
 }
+
+// Whether one rectangle is inside another. A NaN spreads through a union, so such a side counts as
+// far enough out. The tests check that there are none.
+pub spec fn Rect.holds(self, inner: Rect) -> Bool {
+  (@min_x <= inner.min_x or @min_x.is_nan())
+    and (@min_y <= inner.min_y or @min_y.is_nan())
+    and (@max_x >= inner.max_x or @max_x.is_nan())
+    and (@max_y >= inner.max_y or @max_y.is_nan())
+}
+
+pub spec fn holds(area: Rect?, inner: Rect) -> Bool { area is some(outer) and outer.holds(inner) }

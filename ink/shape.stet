@@ -27,6 +27,8 @@ pub fn Disc.mix(self, next: Disc, t: F64) -> Disc {
 // the point with index 2 to the next.
 pub data Span { start: F64, end: F64 }
 
+pub spec fn Span.has(self, position: F64) -> Bool { @start <= position < @end }
+
 // Splits a position into the index of a point, and the fraction of the way from it to the next.
 pub fn locate(position: F64) -> (Int, F64) {
   whole = position.floor()
@@ -106,6 +108,11 @@ pub fn Shape.extent(self) -> Span { Span { start: 0.0, end: F64(@segment_count()
 
 // Returns the smallest rectangle that holds a span's ink.
 pub fn Shape.bounds_of(self, span: Span) -> Rect {
+  claim result.holds(@disc_at(span.start).bounds()) and result.holds(@disc_at(span.end).bounds())
+  claim every index in span.inner_points().0..span.inner_points().1 {
+    result.holds(@discs[index].bounds())
+  }
+
   var bounds = @disc_at(span.start).bounds().union(@disc_at(span.end).bounds())
   (first, after) = span.inner_points()
   for index in first..after { bounds = bounds.union(@discs[index].bounds()) }

@@ -8,10 +8,23 @@ pub data Split { kept: List<Span>, lost: List<Span> }
 // `widen` is given a touch and the unbroken stretch that it lies in, and returns the part of that
 // stretch to remove, which has to include the touch.
 pub fn split(spans: [Span], touches: [Span], widen: fn(Span, Span) -> Span) -> Split {
+  // No ink goes without being reported, and none appears.
+  claim every at: F64 {
+    has_ink(spans, at) == (has_ink(result.kept, at) or has_ink(result.lost, at))
+  }
+
   var kept = List<Span>(), lost = List<Span>(), next = 0
-  for span in spans {
+  for index, span in spans {
+    invariant every at: F64 {
+      has_ink(spans[..index], at) == (has_ink(kept, at) or has_ink(lost, at))
+    }
+
     var rest = span
     while rest.start < rest.end and touches.get(next) is some(touch) and touch.start < rest.end {
+      invariant every at: F64 {
+        has_ink(spans[..index + 1], at) == (has_ink(kept, at) or has_ink(lost, at) or rest.has(at))
+      }
+
       if touch.end > rest.start {
         inside = Span { start: max(touch.start, rest.start), end: min(touch.end, rest.end) }
         gone = widen(inside, rest)
@@ -32,6 +45,14 @@ pub fn split(spans: [Span], touches: [Span], widen: fn(Span, Span) -> Span) -> S
 
 // Moves some of the spans that were kept to those that were lost.
 pub fn Split.drop_where(edit self, is_dropped: fn(Span) -> Bool) {
+  claim every at: F64 {
+    (has_ink(@kept, at) or has_ink(@lost, at)) == (has_ink(old @kept, at) or has_ink(old @lost, at))
+  }
+
   @lost.append(@kept.filter(is_dropped))
   @kept.retain(span => not is_dropped(span))
+}
+
+pub spec fn has_ink(spans: [Span], position: F64) -> Bool {
+  any span in spans { span.has(position) }
 }
