@@ -51,6 +51,13 @@ pub fn Stroke.new(
   take points: List<Point<Data>>,
   is_locked: Bool = false,
 ) -> Stroke<Id, Data> fails InvalidStroke {
+  claim succeeds == (not (old points).is_empty() and every point in old points { point.is_valid() })
+  claim if succeeds {
+    identical(result.id, old id)
+      and result.is_locked == is_locked
+      and identical(result.points(), old points)
+  }
+
   if points.is_empty() { fail InvalidStroke.no_points }
   for index, point in points {
     if not is_position(point.x, point.y) { fail InvalidStroke.position(index) }
@@ -79,6 +86,12 @@ pub fn Stroke.bounds(self) -> Rect { @shape.bounds }
 // interpolated.
 internal fn Stroke.piece(self, span: Span) -> Stroke<Id, Data> {
   claim identical(result.id, @id) and result.is_locked == @is_locked
+  claim identical(
+    result.points()[1..result.points().size - 1],
+    @points()[span.inner_points().0..span.inner_points().1],
+  )
+  claim @passes_through(result.points()[0], span.start)
+  claim @passes_through(result.points()[result.points().size - 1], span.end)
 
   (first, after) = span.inner_points()
   var points: List<Point<Data>> = [@point_at(span.start)]
@@ -162,4 +175,27 @@ pub spec fn Point.is_like(self, other: Point<Data>) -> Bool {
 
 spec fn is_like<T: Equal>(a: T, b: T) -> Bool {
   if a == a { a == b } else { b != b }
+}
+
+pub spec fn Point.is_valid(self) -> Bool {
+  @x.abs() <= 1e12 and @y.abs() <= 1e12 and 0.0 <= @width <= 1e12 and @pressure.is_finite()
+}
+
+// Whether a point is the stroke's own at a position, or has numbers that are within those of the
+// points on either side, and their data blended.
+spec fn Stroke.passes_through(self, point: Point<Data>, position: F64) -> Bool {
+  if not (locate(position) returns _) { return false }
+  (index, t) = locate(position)
+  before = @points().get(index) else return false
+  if t == 0.0 { return identical(point, before) }
+  after = @points().get(index + 1) else return false
+  is_within(point.x, before.x, after.x)
+    and is_within(point.y, before.y, after.y)
+    and is_within(point.width, before.width, after.width)
+    and is_within(point.pressure, before.pressure, after.pressure)
+    and identical(point.data, before.data.blend(after.data, t))
+}
+
+spec fn is_within(value: F64, a: F64, b: F64) -> Bool {
+  not (value < a and value < b) and not (value > a and value > b)
 }
