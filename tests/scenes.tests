@@ -44,7 +44,25 @@ pub fn scene(seed: Int, is_on_grid: Bool) -> Scene {
     path.push((number(edit rng, 56, is_on_grid) - 8.0, number(edit rng, 56, is_on_grid) - 8.0))
   }
 
-  Scene { strokes, path, radius: 1.0 + number(edit rng, 4, is_on_grid) }
+  radius = 1.0 + number(edit rng, 4, is_on_grid)
+  if not is_on_grid and rng.chance(0.3) { strokes.push(marker_stroke(edit rng, strokes.size)) }
+  Scene { strokes, path, radius }
+}
+
+// A broad pen's points are much closer together than it's wide.
+fn marker_stroke(edit rng: Rng, id: Int) -> Traced {
+  var points = List<Point<Place>>(), x = 40.0 * rng.float(), y = 40.0 * rng.float()
+  var heading = 6.0 * rng.float(), width = 4.0 + 12.0 * rng.float()
+  for index in 0..2 + rng.below(60) {
+    points.push(Point { x, y, width, pressure: rng.float(), data: Place { position: F64(index) } })
+    step = 0.1 + rng.float()
+    heading += rng.float() - 0.5
+    x += step * heading.cos()
+    y += step * heading.sin()
+    width = (width + rng.float() - 0.5).abs()
+  }
+
+  Traced.new(id, points)
 }
 
 fn number(edit rng: Rng, most: Int, is_on_grid: Bool) -> F64 {
