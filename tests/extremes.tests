@@ -1,4 +1,5 @@
 import eraser { Eraser, Mode, Point, erase }
+import random
 import ./drawing { Line, described, line, point }
 import ./scenes { Traced, scene, stretches }
 
@@ -47,10 +48,29 @@ test "any mix of huge and tiny numbers gives valid pieces, and can be undone" (
   tool = Eraser { mode, radius: max(size(radius), 5e-324) }
   erasure = erase(page, tool, moves.map(((x, y)) => (coordinate(x), coordinate(y))))
   for piece in erasure.strokes { expect Line.new(piece.id, piece.points()).is_same_as(piece) }
+  expect (erasure.redraw is none) == erasure.change.is_empty()
+  if erasure.redraw is some(area) { expect area.min_x <= area.max_x and area.min_y <= area.max_y }
   var strokes = erasure.strokes
   erasure.change.undo(edit strokes)
   expect strokes.size == page.size
   for index, stroke in strokes { expect stroke.is_same_as(page[index]) }
+}
+
+// A line through the origin, which runs a long way in both directions.
+fn ends(heading: F64, reach: F64, back: F64) -> List<(F64, F64)> {
+  [-back * reach, reach].map(along => (along * heading.cos(), along * heading.sin()))
+}
+
+test "a swipe cuts a stroke where they cross, however long either is" (seed: Int) {
+  var rng = random.new(seed)
+  (heading, turn) = (7.0 * rng.float(), 0.3 + 2.5 * rng.float())
+  stroke = line("a", ends(heading, each(1e3, 1e6, 1e9, 1e12), 0.1 + 0.9 * rng.float()))
+  swipe = ends(heading + turn, each(1e3, 1e6, 1e9, 1e12), 0.1 + 0.9 * rng.float())
+  [a, b] = erase([stroke], Eraser { mode: :cut, radius: 4.0, crumb_length: 0.0 }, swipe).strokes
+    else panic("two pieces are left")
+  for end in [a.points()[1], b.points()[0]] {
+    expect (end.x.hypot(end.y) * turn.sin()).is_near(5.0, 2e-3)
+  }
 }
 
 test "an empty page stays empty" {

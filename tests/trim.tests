@@ -39,6 +39,11 @@ test "an eraser that only rests against a crossing doesn't trim past it" {
   }
 }
 
+test "a crossing that's just inside the touch is passed, even on a very long segment" {
+  page = [line("rail", [(-1e6, 0.0), (1e6, 0.0)]), post(-50.0), post(0.0), post(50.0)]
+  expect left(page, [(each(-2.9, 2.9), 0.0)]) == "rail -1000000,0 -50,0; rail 50,0 1000000,0"
+}
+
 test "a locked stroke stops a trim, and isn't trimmed" {
   page = [rail(), line("ruler", [(70.0, -20.0), (70.0, 20.0)], is_locked: true)]
   erasure = erase(page, trim, [(90.0, 0.0), (70.0, 10.0)])

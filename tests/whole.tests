@@ -28,6 +28,11 @@ test "a miss changes nothing" {
   expect described(erasure.strokes) == described(fence()) and erasure.redraw is none
 }
 
+test "an overlap of a millionth of the radius is the least that counts as a touch" {
+  expect erase(fence(), whole, [(23.0 - 1.9e-6, 5.0)]).change.is_empty()
+  expect erase(fence(), whole, [(23.0 - 2.1e-6, 5.0)]).strokes.size == 2
+}
+
 test "a locked stroke stays" {
   var strokes = fence()
   strokes[1].is_locked = true
