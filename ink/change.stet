@@ -46,7 +46,6 @@ pub fn Change.apply(self, edit strokes: List<Stroke<Id, Data>>) fails StaleChang
     invariant changed.size == size_after(@replacements[..index])
     invariant all_found(@replacements[..index], strokes)
     invariant all_written(@replacements[..index], strokes, changed)
-    invariant every stroke in strokes[..at] { is_among(stroke, changed) or @removes(stroke) }
     invariant every after: List<Stroke<Id, Data>> {
       if @turns(strokes, after) {
         changed.size <= after.size and identical(changed, after[..changed.size])

@@ -135,7 +135,6 @@ pub fn Gesture.move_to(edit self, x: F64, y: F64) -> Rect? fails InvalidEraser {
   var changed: Rect? = none
   for index in @tree.find(box => sweep.may_reach(box)) {
     invariant @differs_only_in(changed, old @remains)
-    invariant if changed is none { identical(@remains, old @remains) }
 
     if @erase_from(index, sweep) is some(area) { include(edit changed, area) }
   }

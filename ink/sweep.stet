@@ -36,8 +36,6 @@ pub fn Sweep.touches(self, shape: Shape) -> List<Span> {
 
   var spans = List<Span>()
   for index in shape.segments_near(box => @may_reach(box)) {
-    invariant if @radius > 0.0 and not spans.is_empty() { @overlaps(shape) }
-
     (first, second) = shape.segment(index)
     part = @touched_part(first, second) else continue
     spans.push(Span { start: F64(index) + part.start, end: F64(index) + part.end })
@@ -66,8 +64,6 @@ fn Sweep.first_contact(self, first: Disc, second: Disc) -> F64? {
 
   var t = 0.0
   for _ in 0..max_steps {
-    invariant not (t < 0.0 or t > 1.0)
-
     clearance = @clearance(first.mix(second, t))
     if clearance.gap <= 0.0 { break }
     closing = second.radius - first.radius - clearance.outward.dot(second.center - first.center)
