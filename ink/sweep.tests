@@ -33,6 +33,11 @@ test "a taper is touched only where it's wide enough" {
   expect is_near(beside.touched_part(disc(0.0, 0.0, 10.0), disc(0.0, 0.0, 0.0)), 0.0, 0.5)
 }
 
+test "a segment that's far shorter than it's wide is touched just as exactly" {
+  across = sweep(21.25, -1000.0, 21.25, 1000.0, radius: 1.0)
+  expect is_near(across.touched_part(disc(0.0, 0.0, 20.0), disc(0.5, 0.0, 20.0)), 0.5, 1.0)
+}
+
 test "resting against the ink isn't touching it" {
   resting = each(sweep(50.0, 5.0, 50.0, 5.0, 4.0), sweep(-9.0, 5.0, 200.0, 5.0, 4.0))
   expect resting.touched_part(disc(0.0, 0.0, 1.0), disc(100.0, 0.0, 1.0)) is none
