@@ -224,11 +224,12 @@ pub spec fn is_among<Id: Equal + Copy + Owned, Data: PointData>(
   any other in strokes { identical(other, stroke) }
 }
 
-// Whether it swaps one unlocked stroke for pieces that have that stroke's id.
+// Whether it swaps one unlocked stroke for pieces of it, which have its id.
 pub spec fn Replacement.is_erasure(self) -> Bool {
   @removed.size == 1
     and not @removed[0].is_locked
     and every piece in @added { identical(piece.id, @removed[0].id) and not piece.is_locked }
+    and every piece in @added { piece.is_piece_of(@removed[0]) }
 }
 
 pub spec fn all_match<Id: Equal + Copy + Owned, Data: PointData>(

@@ -86,12 +86,7 @@ pub fn Stroke.bounds(self) -> Rect { @shape.bounds }
 // interpolated.
 internal fn Stroke.piece(self, span: Span) -> Stroke<Id, Data> {
   claim identical(result.id, @id) and result.is_locked == @is_locked
-  claim identical(
-    result.points()[1..result.points().size - 1],
-    @points()[span.inner_points().0..span.inner_points().1],
-  )
-  claim @passes_through(result.points()[0], span.start)
-  claim @passes_through(result.points()[result.points().size - 1], span.end)
+  claim result.is_cut_from(self, span)
 
   (first, after) = span.inner_points()
   var points: List<Point<Data>> = [@point_at(span.start)]
@@ -179,6 +174,22 @@ spec fn is_like<T: Equal>(a: T, b: T) -> Bool {
 
 pub spec fn Point.is_valid(self) -> Bool {
   @x.abs() <= 1e12 and @y.abs() <= 1e12 and 0.0 <= @width <= 1e12 and @pressure.is_finite()
+}
+
+pub spec fn Stroke.is_piece_of(self, original: Stroke<Id, Data>) -> Bool {
+  any span: Span { @is_cut_from(original, span) }
+}
+
+// Whether a piece has the points that a stroke has inside a span, and ends where the span does.
+spec fn Stroke.is_cut_from(self, original: Stroke<Id, Data>, span: Span) -> Bool {
+  if not (span.inner_points() returns _) { return false }
+  (first, after) = span.inner_points()
+  last = @points().size - 1
+  last >= 1
+    and 0 <= first <= after <= original.points().size
+    and identical(@points()[1..last], original.points()[first..after])
+    and original.passes_through(@points()[0], span.start)
+    and original.passes_through(@points()[last], span.end)
 }
 
 // Whether a point is the stroke's own at a position, or has numbers that are within those of the
