@@ -31,3 +31,5 @@
   Strokes that run along each other don't cross.
 - A stroke's end, or a dot, rests on a stroke if their inks touch. Trimming then stops at the spot
   nearest to it.
+- An undo checks only the list's length and the pieces that it would remove. If other strokes were
+  swapped or reordered since, it keeps them, and puts each original back by its old index.

@@ -86,9 +86,9 @@ Timing is PointData {
 ```
 
 An undo compares your data field by field, and takes a NaN to be the same as a NaN. It can't see
-inside a Map or a record with private fields, so two of those that both hold a NaN count as the
-same. To tell them apart, write `YourType is Same { fn is_same(self, other: YourType) -> Bool { … } }`.
-If your data is generic, its type parameters need the trait `Same` too.
+inside a Map or a record with private fields, so two of those that both hold a NaN count as the same.
+To tell them apart, give your type the trait `Same`, whose one method is
+`is_same(self, other: Self) -> Bool`. If your data is generic, its type parameters need `Same` too.
 
 demo/main.stet draws one swipe in each mode:
 
@@ -103,21 +103,40 @@ moves include fetching the pieces to draw.
 
 ## What's proved
 
-- Locked strokes come back identical, and in the same order.
-- So does every stroke that a gesture's change doesn't list. Each one that it does list is replaced,
-  in its own place, by pieces that have its id.
-- A gesture's change is accepted by the strokes that it was made for. Applying it gives exactly the
-  survivors, undoing it gives exactly the originals, and redoing it gives the survivors again.
-- A refused change or eraser position alters nothing, and `erase` refuses only an eraser or a
-  position that's out of range.
+- **Locked and untouched strokes come back identical,** and in the same order. A change lists a
+  stroke only if it's unlocked, and some spot of its ink overlaps the ground that the eraser covered.
+- **Each stroke that's listed is replaced,** in its own place, by pieces that have its id. A piece's
+  inner points are a run of the stroke's own. Each end is one of the stroke's points, or has a place,
+  width and pressure within those of two neighboring points, and their data blended.
+- **A gesture's change is accepted by the strokes that it was made for.** Applying it gives exactly
+  the survivors, undoing it gives exactly the originals, and redoing it gives the survivors again.
+- **An undo or a redo overwrites no later work.** It's accepted exactly when the list has the length
+  that it expects, and each stroke that it would remove has the id, lock and points that it lists.
+  Every other stroke is kept as it is then, in order.
+- **What a move erases is inside the area that it returns.** Each spot that goes, even in a crumb,
+  lies on a stretch whose ends and points have their ink in that area. A move that returns none
+  erases nothing, and no move brings ink back. The gesture's area holds each move's, and its change
+  and that change's reverse have the same one.
+- **A refused change or eraser position alters nothing.** `Stroke.new`, `Gesture.new`, `move_to` and
+  `erase` refuse exactly the input that's out of range, or a stroke with no points.
 
-The proofs are checked for Int ids, with no point data and with a float (proved.stet). They cover
-calls that return: some indexes are checked at run time, and not proved.
+### Where the proofs stop
+
+- They're checked for Int ids, with no point data and with a record of two floats (proved.stet).
+- They cover calls that return. Some indexes are checked at run time, and the box tree's search isn't
+  proved to end.
+- "Overlaps" goes by the package's own formula for the distance from a spot of ink to a swipe, and by
+  the outline that it works out from a stroke's points. Both are only tested.
+- The claims about a move are about the stretches that a gesture has left of each stroke. That
+  `finish` and `strokes_in` return just those as pieces is only tested. So is that the ink between
+  two points lies within their bounds, and that an area has no NaN.
 
 ## What's only tested
 
-All of the geometry: which ink is touched, where cuts and crossings fall, the new ends' pressure and
-data, crumbs, and the area to redraw. Those have examples, and all but the crumb limit are also
-compared on random pages with a slow model that shares no geometry with the package
-(tests/model.tests). `strokes_in`, the checks on a stroke's points and the refusal of a stale change
-are tested by example.
+- That all the touched ink goes, and that a touched stroke loses no more than its mode takes.
+- Where cuts and crossings fall, a new end's exact numbers, and which pieces are crumbs.
+- That an area is no larger than it has to be, and what `strokes_in` returns for one.
+
+Those have examples, and are compared on random pages with a slow model that shares no geometry with
+the package (tests/model.tests, tests/redraw.tests and tests/crumbs.tests). The comparison of other
+kinds of point data, such as lists and variants, is tested by example.
