@@ -1,5 +1,5 @@
 import eraser { Eraser, erase }
-import ./drawing { Line, described, line }
+import ./drawing { Line, described, line, point }
 
 const trim = Eraser { mode: :trim, radius: 2.0 }
 
@@ -117,6 +117,23 @@ test "a stem stops a trim at its nearest spot, however dense the bar's points ar
   bar = line("bar", List.filled_by(401, step => (F64(step / 2) / 2.0, 0.0)))
   pieces = erase([bar, line("stem", [(70.2, 30.0), (70.2, 0.5)])], trim, [(90.0, 0.0)]).strokes
   expect pieces[0].points().last()?.x.round_to(6) == 70.2
+}
+
+test "a stem stops a trim even if its pen thinned to nothing as it was lifted" {
+  stem = Line.new("stem", [point(70.0, 30.0), point(70.0, 1.5), point(70.0, 1.5, width: 0.0)])
+  expect left([rail(), stem], [(90.0, 0.0)]) == "rail 0,0 70,0"
+}
+
+test "a dot stops a trim even if it's only wide between its first and last points" {
+  dot = Line.new("dot", [0.5, 4.0, 0.5].map(width => point(70.0, 2.0, width)))
+  expect left([rail(), dot], [(90.0, 0.0)]) == "rail 0,0 70,0"
+}
+
+test "a stem can rest on a blot, where the bar's pen paused and pressed harder" {
+  blot = [2.0, 8.0, 2.0].map(width => point(70.0, 0.0, width))
+  bar = Line.new("bar", [point(0.0, 0.0)].list() + blot + [point(100.0, 0.0)])
+  expect left([bar, line("stem", [(70.0, 30.0), (70.0, 3.0)])], [(90.0, 0.0)])
+    == "bar 0,0 70,0 70,0 70,0"
 }
 
 test "a stem can rest on the outside of a corner" {
