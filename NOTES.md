@@ -30,6 +30,7 @@
 - A stroke's own loop is a crossing only if it's longer than twice the stroke's greatest width.
   Strokes that run along each other don't cross.
 - A stroke's end, or a dot, rests on a stroke if their inks touch. Trimming then stops at the spot
-  nearest to it.
+  nearest to it. If the last points are hidden under a wider one, as when a pen thins as it's
+  lifted, that one counts as the end too.
 - An undo checks only the list's length and the pieces that it would remove. If other strokes were
   swapped or reordered since, it keeps them, and puts each original back by its old index.

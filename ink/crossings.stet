@@ -1,6 +1,7 @@
 // Finds where other ink meets a stroke, which is where trimming stops.
 import ./rect { Rect }
 import ./shape { Disc, Shape, Span, Vec, locate }
+import ./sweep { Sweep }
 
 // Rounding can move a crossing by this fraction of a segment. Without an allowance, one that's at
 // the joint of two segments could fall just outside both.
@@ -44,7 +45,7 @@ pub fn meetings(shape: Shape, index: Int, other: Shape) -> List<Meeting> {
     found.push(Meeting { position: F64(index) + t, other_position: F64(other_index) + u })
   }
 
-  for other_position in [0.0, other.extent().end] {
+  for other_position in other.ends {
     t = resting_place(shape, index, other.disc_at(other_position)) else continue
     found.push(Meeting { position: F64(index) + t, other_position })
   }
@@ -63,9 +64,20 @@ fn resting_place(shape: Shape, index: Int, end: Disc) -> F64? {
   if along < 0.0 { return none }
   t = min(along, 1.0)
   nearest = first.mix(second, t)
-  reach = nearest.radius + end.radius + slack * (second.center - first.center).length()
-  if (end.center - nearest.center).length() > reach { return none }
-  if along > 1.0 and comes_nearer(shape, index + 1, end.center) { none } else { t }
+  rounding = slack * (second.center - first.center).length()
+  distance = (end.center - nearest.center).length() - end.radius - rounding
+  if distance > shape.greatest_radius { return none }
+  if along > 1.0 and comes_nearer(shape, index + 1, end.center) { return none }
+  if distance <= nearest.radius or touches_near(shape, F64(index) + t, end) { t } else { none }
+}
+
+// Whether an end touches the ink around a position, which may be wider than it is at that spot.
+fn touches_near(shape: Shape, position: F64, end: Disc) -> Bool {
+  reach = shape.greatest_radius + end.radius
+  Sweep { start: end.center, end: end.center, radius: end.radius }.touches(shape).any(touch => {
+    shape.length_of(Span { start: position, end: touch.start }) <= reach
+      and shape.length_of(Span { start: touch.end, end: position }) <= reach
+  })
 }
 
 // Whether the stroke's next movement, from the start of a segment, takes it toward a point.
@@ -84,7 +96,12 @@ fn projection(a: Vec, b: Vec, point: Vec) -> F64? {
   if length_squared > 0.0 { (point - a).dot(b - a) / length_squared } else { none }
 }
 
-pub fn segment_bounds(shape: Shape, index: Int) -> Rect {
+// Returns a rectangle that any stroke overlaps if it meets one segment of this one.
+pub fn meeting_area(shape: Shape, index: Int) -> Rect {
+  segment_bounds(shape, index).grown(shape.greatest_radius)
+}
+
+fn segment_bounds(shape: Shape, index: Int) -> Rect {
   (first, second) = shape.segment(index)
   first.bounds().union(second.bounds())
 }

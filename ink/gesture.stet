@@ -2,7 +2,7 @@
 import vectors { vec2 }
 import ./box_tree { BoxTree }
 import ./change { Change, Replacement, all_match, size_after, size_before }
-import ./crossings { meetings, segment_bounds, trimmed }
+import ./crossings { meeting_area, meetings, trimmed }
 import ./rect { Rect, holds, include }
 import ./shape { Shape, Span, Vec }
 import ./spans { has_ink, split }
@@ -198,7 +198,7 @@ fn Gesture.crossings_on(self, index: Int, segment: Int) -> List<F64> {
   (first, second) = shape.segment(segment)
   if first.center == second.center { return [] }
 
-  near = segment_bounds(shape, segment)
+  near = meeting_area(shape, segment)
   var positions = List<F64>()
   for other in @tree.find(box => box.overlaps(near)) {
     for meeting in meetings(shape, segment, @originals[other].shape) {

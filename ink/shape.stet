@@ -18,6 +18,10 @@ pub fn Disc.bounds(self) -> Rect {
   Rect { min_x: @center.x, min_y: @center.y, max_x: @center.x, max_y: @center.y }.grown(@radius)
 }
 
+fn Disc.hides(self, other: Disc) -> Bool {
+  @radius > other.radius and (other.center - @center).length() <= @radius - other.radius
+}
+
 // Returns the disc that's the fraction t of the way to the next.
 pub fn Disc.mix(self, next: Disc, t: F64) -> Disc {
   Disc { center: @center.mix(next.center, t), radius: @radius + (next.radius - @radius) * t }
@@ -51,6 +55,8 @@ pub type Shape {
   runs: BoxTree,
   pub readonly bounds: Rect,
   pub readonly greatest_radius: F64,
+  // The positions of the first and last discs, and of the cap that shows at each of those ends.
+  pub readonly ends: [F64; 4],
 }
   claim not @discs.is_empty()
 
@@ -68,7 +74,24 @@ pub fn Shape.new(take discs: List<Disc>) -> Shape {
   }
 
   runs = BoxTree.in_order(run_bounds(discs))
-  Shape { discs, distances, runs, bounds, greatest_radius }
+  last = discs.size - 1
+  first_cap = cap_index(discs, 0, 1, greatest_radius)
+  last_cap = cap_index(discs, last, -1, greatest_radius)
+  ends = [F64(0), F64(first_cap), F64(last_cap), F64(last)]
+  Shape { discs, distances, runs, bounds, greatest_radius, ends }
+}
+
+// Steps inward from one end, and returns the index of the disc that shows there. A pen thins as
+// it's lifted, so its last few discs are often hidden under an earlier one.
+fn cap_index(discs: [Disc], end: Int, step: Int, greatest_radius: F64) -> Int {
+  var cap = end, index = end + step
+  while discs.get(index) is some(disc) {
+    if (disc.center - discs[end].center).length() > 2.0 * greatest_radius { break }
+    if disc.hides(discs[cap]) { cap = index }
+    index += step
+  }
+
+  cap
 }
 
 fn run_bounds(discs: [Disc]) -> List<Rect> {

@@ -121,24 +121,28 @@ test "a stroke that's clear of the eraser isn't in the change" (
   for replacement in change.replacements { expect least_gap(replacement.removed[0], page) < 0.0 }
 }
 
-// Along one segment, the gap to one move has a single dip, so a search by thirds finds its bottom.
 fn least_gap(stroke: Traced, page: Scene) -> F64 {
   var least = gap(stroke.points()[0], page)
   for index, end in page.path {
     move = Scene { ..page, strokes: [], path: [page.path[max(index - 1, 0)], end] }
     for segment in 1..stroke.points().size {
-      var low = F64(segment - 1), high = F64(segment)
-      for _ in 0..50 {
-        (a, b) = (low + (high - low) / 3.0, high - (high - low) / 3.0)
-        is_rising = gap(point_at(stroke, a), move) < gap(point_at(stroke, b), move)
-        if is_rising { high = b } else { low = a }
-      }
-
-      least = min(least, gap(point_at(stroke, low), move))
+      least = min(least, least_gap_between(stroke, F64(segment - 1), F64(segment), move))
     }
   }
 
   least
+}
+
+// Along one segment, the gap to one move has a single dip, so a search by thirds finds its bottom.
+fn least_gap_between(stroke: Traced, start: F64, end: F64, move: Scene) -> F64 {
+  var low = start, high = end
+  for _ in 0..50 {
+    (a, b) = (low + (high - low) / 3.0, high - (high - low) / 3.0)
+    is_rising = gap(point_at(stroke, a), move) < gap(point_at(stroke, b), move)
+    if is_rising { high = b } else { low = a }
+  }
+
+  gap(point_at(stroke, low), move)
 }
 
 fn spots_at_same_place(stroke: Traced, spot: Point<Place>) -> Int {
@@ -242,7 +246,7 @@ fn meetings(stroke: Traced, other: Traced) -> List<(F64, F64)> {
     }
   }
 
-  for end in [other.points()[0], other.points()[other.points().size - 1]] {
+  for end in ends_of(other) {
     var was_closing = false
     for (a, b) in segments(stroke) {
       // The squared distance to the end is a parabola, with these slopes at a and b.
@@ -250,8 +254,7 @@ fn meetings(stroke: Traced, other: Traced) -> List<(F64, F64)> {
       at_b = (b.x - end.x) * (b.x - a.x) + (b.y - end.y) * (b.y - a.y)
       if (at_a <= 0.0 and at_b >= 0.0) or (at_a > 0.0 and was_closing) {
         nearest = point_at(stroke, a.data.position + max(at_a / (at_a - at_b), 0.0))
-        if (nearest.x - end.x).hypot(nearest.y - end.y)
-            <= (nearest.width + end.width) / 2.0 + 1e-12 {
+        if is_resting(end, stroke, nearest) {
           found.push((nearest.data.position, end.data.position))
         }
       }
@@ -261,6 +264,40 @@ fn meetings(stroke: Traced, other: Traced) -> List<(F64, F64)> {
   }
 
   found
+}
+
+fn greatest_width(stroke: Traced) -> F64 {
+  stroke.points().map(point => point.width).max() else panic("a stroke has a point")
+}
+
+fn distance(a: Point<Place>, b: Point<Place>) -> F64 { (a.x - b.x).hypot(a.y - b.y) }
+
+// Lists a stroke's first and last points, and the points nearby whose ink hides theirs.
+fn ends_of(stroke: Traced) -> List<Point<Place>> {
+  [copy stroke.points(), stroke.points().reversed()].flat_map(inward => {
+    var cap = inward[0]
+    for point in inward {
+      if distance(point, inward[0]) > greatest_width(stroke) { break }
+      if distance(point, cap) + cap.width / 2.0 < point.width / 2.0 { cap = point }
+    }
+
+    [inward[0], cap].list()
+  })
+}
+
+// Whether an end's ink touches a stroke's, around the spot that's nearest to it.
+fn is_resting(end: Point<Place>, stroke: Traced, nearest: Point<Place>) -> Bool {
+  reach = (greatest_width(stroke) + end.width) / 2.0
+  if distance(end, nearest) > reach + 1e-12 { return false }
+
+  middle = distance_to(stroke, nearest.data.position)
+  segments(stroke).any(((a, b)) => {
+    (start, length) = (distance_to(stroke, a.data.position), distance(a, b))
+    low = a.data.position + max((middle - reach - start) / length, 0.0)
+    high = a.data.position + min((middle + reach - start) / length, 1.0)
+    tap = Scene { strokes: [], path: [(end.x, end.y)], radius: end.width / 2.0 }
+    low <= high and least_gap_between(stroke, low, high, tap) <= 1e-12
+  })
 }
 
 fn segments(stroke: Traced) -> List<(Point<Place>, Point<Place>)> {
@@ -277,7 +314,7 @@ fn side(a: Point<Place>, b: Point<Place>, point: Point<Place>) -> F64 {
 
 // Lists a stroke's ends and crossings, in order.
 fn stops(stroke: Traced, strokes: [Traced]) -> List<F64> {
-  widest = stroke.points().map(point => point.width).max() else panic("a stroke has a point")
+  widest = greatest_width(stroke)
   var found: List<F64> = [0.0, F64(stroke.points().size - 1)]
   for other in strokes {
     for (here, there) in meetings(stroke, other) {
