@@ -165,3 +165,13 @@ test "a corner of hairlines can be tidied in two gestures" {
     expect piece.points()[0].y.abs() < 1e-9
   }
 }
+
+test "a slanted hairline that was trimmed at an upright one still stops it" {
+  for step in 0..200 {
+    x = 70.0 + F64(step) / 17.0
+    wall = line("wall", List.filled_by(1001, n => (x, F64(n) * 0.11 - 20.0)), width: 0.0)
+    thin = line("rail", [(0.3, 0.1), (100.7, 3.3)], width: 0.0)
+    once = erase([wall, thin], trim, [(99.0, 3.0)]).strokes
+    expect erase(once, trim, [(x, -20.0)]).strokes.map(piece => piece.id) == ["wall", "rail"]
+  }
+}
