@@ -58,3 +58,41 @@ test "a stem or a dot stops a trim just if its ink touches the bar's" (seed: Int
     expect ends.any(end => end is some(at) and (at.x - cap.x).abs() <= cap.width / 2.0)
   }
 }
+
+// A straight line through a spot, which runs 20 or more to each side of it.
+fn line_through(edit rng: Rng, id: Str, x: F64, y: F64, course: (F64, F64), width: F64) -> Line {
+  (back, length) = (20.0 + 30.0 * rng.float(), 80.0 + 1000.0 * rng.float())
+  steps = if rng.chance(0.5) { 1 } else { 1 + rng.below(2000) }
+  var points = List.filled_by(steps + 1, step => {
+    along = length * F64(step) / F64(steps) - back
+    point(x + along * course.0, y + along * course.1, width)
+  })
+
+  if rng.chance(0.5) { points.reverse() }
+  Line.new(id, points)
+}
+
+test "any corner can be tidied in two gestures, wherever it is" (seed: Int, is_hairline: Bool) {
+  var rng = random.new(seed)
+  (x, y) = (each(0.0, 70.0, 1e6, 9e11) * rng.float(), 70.0 * rng.float())
+  (heading, turn) = (7.0 * rng.float(), 0.6 + 1.9 * rng.float())
+  second = each((0.0, 1.0), (1.0, 0.0), (heading.cos(), heading.sin()))
+  first_heading = second.1.atan2(second.0) + turn
+  first = (first_heading.cos(), first_heading.sin())
+
+  width = if is_hairline { 0.0 } else { 2.0 }
+  var page = [
+    line_through(edit rng, "first", x, y, first, width),
+    line_through(edit rng, "second", x, y, second, width),
+  ].list()
+  for (dx, dy) in [first, second] {
+    page =
+      erase(page, Eraser { mode: :trim, radius: 2.0 }, [(x - 15.0 * dx, y - 15.0 * dy)]).strokes
+  }
+
+  expect page.map(piece => piece.id) == ["first", "second"]
+  for piece in page {
+    ends = [piece.points().first(), piece.points().last()]
+    expect ends.any(end => end is some(at) and (at.x - x).hypot(at.y - y) < 0.01)
+  }
+}
