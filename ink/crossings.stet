@@ -64,8 +64,7 @@ fn resting_place(shape: Shape, index: Int, end: Disc) -> F64? {
   if along < 0.0 { return none }
   t = min(along, 1.0)
   nearest = first.mix(second, t)
-  rounding = slack * (second.center - first.center).length()
-  distance = (end.center - nearest.center).length() - end.radius - rounding
+  distance = (end.center - nearest.center).length() - end.radius - rounding(shape)
   if distance > shape.greatest_radius { return none }
   if along > 1.0 and comes_nearer(shape, index + 1, end.center) { return none }
   if distance <= nearest.radius or touches_near(shape, F64(index) + t, end) { t } else { none }
@@ -98,7 +97,15 @@ fn projection(a: Vec, b: Vec, point: Vec) -> F64? {
 
 // Returns a rectangle that any stroke overlaps if it meets one segment of this one.
 pub fn meeting_area(shape: Shape, index: Int) -> Rect {
-  segment_bounds(shape, index).grown(shape.greatest_radius)
+  segment_bounds(shape, index).grown(shape.greatest_radius + rounding(shape))
+}
+
+// How far from a stroke rounding can leave an end that was cut where it crossed. That grows with
+// the stroke's size, and with its distance from the origin.
+fn rounding(shape: Shape) -> F64 {
+  box = shape.bounds
+  size = max(box.max_x - box.min_x, box.max_y - box.min_y)
+  slack * size + 8.0 * F64.epsilon() * max(box.min_x.abs(), box.min_y.abs())
 }
 
 fn segment_bounds(shape: Shape, index: Int) -> Rect {
