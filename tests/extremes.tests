@@ -92,3 +92,12 @@ test "a pen that rested for a long time doesn't stall a trim" {
   erasure = erase([line("a", corners)], Eraser { mode: :trim, radius: 1.0 }, [(0.0, 0.0)])
   expect described(erasure.strokes) == ""
 }
+
+test "a pen that trembled as it rested doesn't stall a trim that passes over it" {
+  var rng = random.new(1), corners: List<(F64, F64)> = [(0.0, 0.0)]
+  for _ in 0..100_000 { corners.push((50.0 + 0.1 * rng.float(), 0.1 * rng.float())) }
+  corners.push((100.0, 0.0))
+  swipe: List<(F64, F64)> = [(50.0, -20.0), (50.0, 20.0)]
+  erasure = erase([line("a", corners)], Eraser { mode: :trim, radius: 5.0 }, swipe)
+  expect described(erasure.strokes) == ""
+}
