@@ -1,5 +1,5 @@
-import eraser { Eraser, Mode, Point, erase }
-import random
+import eraser { Eraser, Mode, NoData, Point, erase }
+import random { Rng }
 import ./drawing { Line, described, line, point }
 import ./scenes { Traced, scene, stretches }
 
@@ -100,4 +100,38 @@ test "a pen that trembled as it rested doesn't stall a trim that passes over it"
   swipe: List<(F64, F64)> = [(50.0, -20.0), (50.0, 20.0)]
   erasure = erase([line("a", corners)], Eraser { mode: :trim, radius: 5.0 }, swipe)
   expect described(erasure.strokes) == ""
+}
+
+type Fidget = tremble | flicker | creep | circle | press
+
+// Where a fidgeting pen is, within a unit of (50, 0), when the fraction t of its time has passed.
+fn fidgeting(fidget: Fidget, edit rng: Rng, t: F64) -> Point<NoData> {
+  match fidget {
+    :tremble => point(50.0 + 0.1 * rng.float(), 0.1 * rng.float())
+    :flicker => point(50.0 + 0.1 * F64(rng.below(2)), 0.1 * F64(rng.below(2)))
+    :creep => point(50.0 + t, 0.0)
+    :circle => point(50.0 + (9999.0 * t).cos(), (9999.0 * t).sin())
+    :press => point(50.0, 0.0, width: 4.0 * rng.float())
+  }
+}
+
+test "ink that's all under the eraser goes quickly, however dense it is" {
+  var rng = random.new(1), points = [0.0, 40.0].map(x => point(x, 0.0))
+  fidget = each(Fidget.all)
+  for step in 0..100_000 {
+    points.push(fidgeting(fidget, edit rng, F64(step) / 100_000.0))
+  }
+
+  points.extend([point(60.0, 0.0), point(100.0, 0.0)])
+  posts = [20.0, 80.0].map(x => line("post", [(x, -9.0), (x, 9.0)]))
+  page = [Line.new("a", points)].list() + posts
+
+  for mode in Mode.all {
+    erasure = erase(page, Eraser { mode, radius: 14.0 }, [(50.0, -50.0), (50.0, 50.0)])
+    expect described(erasure.strokes.filter(piece => piece.id == "a")) == match mode {
+      :whole => ""
+      :cut => "a 0,0 35,0; a 65,0 100,0"
+      :trim => "a 0,0 20,0; a 80,0 100,0"
+    }
+  }
 }
