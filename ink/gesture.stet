@@ -5,7 +5,7 @@ import ./change { Change, Replacement, all_match, size_after, size_before }
 import ./crossings { meeting_area, meetings, trimmed }
 import ./rect { Rect, holds, include }
 import ./shape { Shape, Span, Vec }
-import ./spans { has_ink, split }
+import ./spans { has_ink, joined, split }
 import ./stroke { PointData, Stroke, is_position, locked, max_coordinate }
 import ./sweep { Sweep, least_overlap }
 
@@ -157,11 +157,15 @@ fn Gesture.erase_from(edit self, index: Int, sweep: Sweep) -> Rect? {
   touches = sweep.touches(stroke.shape)
   if touches.is_empty() { return none }
 
+  // A crumb between two touches goes anyway. Joining them saves a trim from searching for crossings
+  // at every segment under the eraser, which takes quadratic time on dense ink.
+  crumb_length = @eraser.crumb_length_for(stroke.shape)
+  runs = joined(touches, gap => stroke.shape.length_of(gap) <= crumb_length)
+
   before: List<Span> = @remains.get(index) else [stroke.shape.extent()]
-  var parts = split(before, touches, (touch, stretch) => @widened(index, touch, stretch))
+  var parts = split(before, runs, (touch, stretch) => @widened(index, touch, stretch))
   if parts.lost.is_empty() { return none }
 
-  crumb_length = @eraser.crumb_length_for(stroke.shape)
   parts.drop_where(span => stroke.shape.length_of(span) <= crumb_length)
 
   var area: Rect? = none

@@ -3,6 +3,20 @@ import ./shape { Span }
 
 pub data Split { kept: List<Span>, lost: List<Span> }
 
+// Joins each span to the one before it, if the gap between them passes a test.
+pub fn joined(spans: [Span], is_bridged: fn(Span) -> Bool) -> List<Span> {
+  var runs = List<Span>()
+  for span in spans {
+    if edit runs.last() is some(run) and is_bridged(Span { start: run.end, end: span.start }) {
+      run.end = span.end
+    } else {
+      runs.push(span)
+    }
+  }
+
+  runs
+}
+
 // Takes the touches out of the spans. Both lists are in order, with no overlaps.
 //
 // `widen` is given a touch and the unbroken stretch that it lies in, and returns the part of that

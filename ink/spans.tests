@@ -22,3 +22,9 @@ test "a widened touch is lost only once" {
   parts = split(spans([(0.0, 9.0)]), spans([(1.0, 2.0), (4.0, 5.0)]), (_, all) => all)
   expect parts == Split { kept: [], lost: spans([(0.0, 9.0)]) }
 }
+
+test "spans are joined across just the gaps that pass the test" {
+  apart = spans([(0.0, 1.0), (1.0, 2.0), (2.5, 3.0), (5.0, 6.0), (6.5, 7.0)])
+  expect joined(apart, gap => gap.end - gap.start <= 0.5) == spans([(0.0, 3.0), (5.0, 7.0)])
+  expect joined(apart, _ => false) == apart and joined([], _ => true) == []
+}
