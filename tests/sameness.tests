@@ -98,3 +98,11 @@ test "data with private fields can say how it's compared" {
   expect undo_after_edit(data, data) succeeds
   expect undo_after_edit(data, Careful { ..data, ms: 2 }) fails StaleChange {}
 }
+
+test "a NaN in a Map doesn't hide a later edit to another entry" {
+  data = Tagged { tilt: 0.0, tag: Map<Text, F64>.of_pairs([("twist", F64.nan()), ("ms", 1.0)]) }
+  var edited = copy data
+  edited.tag["ms"] = 2.0
+  expect undo_after_edit(data, data) succeeds
+  expect undo_after_edit(data, edited) fails StaleChange {}
+}
