@@ -106,3 +106,38 @@ test "a NaN in a Map doesn't hide a later edit to another entry" {
   expect undo_after_edit(data, data) succeeds
   expect undo_after_edit(data, edited) fails StaleChange {}
 }
+
+// Puts two lists of readings in some container, and expects an undo to tell just if they differ.
+fn expect_told_apart<T: Same + Copy + Owned>(a: [u8], b: [u8], holding: fn(List<F64>) -> T) {
+  (data, edited) = (holding(readings(a)), holding(readings(b)))
+  (before, after) = (Tagged { tilt: 0.0, tag: data }, Tagged { tilt: 0.0, tag: edited })
+  if a == b {
+    expect undo_after_edit(before, after) succeeds
+  } else {
+    expect undo_after_edit(before, after) fails StaleChange {}
+  }
+}
+
+fn readings(picks: [u8]) -> List<F64> {
+  picks.map(pick => if pick == 0 { F64.nan() } else { F64(pick) })
+}
+
+fn by_position(values: List<F64>) -> Map<Int, F64> {
+  Map.of_pairs(List.filled_by(values.size, index => (index, values[index])))
+}
+
+test "an undo is refused just if a reading was edited, whatever holds it" (
+  first: List<u8>,
+  second: List<u8>,
+  is_edited: Bool,
+) {
+  // Both have a reading that wasn't reported.
+  a = first + [0]
+  b = if is_edited { second + [0] } else { a }
+  expect_told_apart(a, b, values => values)
+  expect_told_apart(a, b, values => Box.of(values))
+  expect_told_apart(a, b, values => Frozen.of(values))
+  expect_told_apart(a, b, values => Deque.of(values))
+  expect_told_apart(a, b, values => by_position(values))
+  expect_told_apart(a, b, values => Map.of_pairs([(values.size, Deque.of(values))]))
+}
