@@ -86,7 +86,7 @@ Timing is PointData {
 ```
 
 An undo compares your data field by field, and takes a NaN to be the same as a NaN. It can't see
-inside a Map or a record with private fields, so two of those that both hold a NaN count as the same.
+inside a record with private fields, so two of those that both hold a NaN count as the same.
 To tell them apart, give your type the trait `Same`, whose one method is
 `is_same(self, other: Self) -> Bool`. If your data is generic, its type parameters need `Same` too.
 

@@ -19,6 +19,25 @@ pub Array<T: Same, n> is Same {
   fn is_same(self, other: Self) -> Bool { are_same(self, other) }
 }
 
+pub Deque<T: Same> is Same {
+  fn is_same(self, other: Self) -> Bool {
+    if @size != other.size { return false }
+    for index, item in self {
+      if not item.is_same(other[index]) { return false }
+    }
+
+    true
+  }
+}
+
+// As with `==`, the order of the entries doesn't matter.
+pub Map<K: Key, V: Same> is Same {
+  fn is_same(self, other: Self) -> Bool {
+    @size == other.size
+      and @all((key, value) => other.get(key) is some(found) and value.is_same(found))
+  }
+}
+
 fn are_same<T: Same>(items: [T], others: [T]) -> Bool {
   if items.size != others.size { return false }
   for index, item in items {

@@ -141,3 +141,13 @@ test "an undo is refused just if a reading was edited, whatever holds it" (
   expect_told_apart(a, b, values => by_position(values))
   expect_told_apart(a, b, values => Map.of_pairs([(values.size, Deque.of(values))]))
 }
+
+test "a Map's keys matter to an undo, and their order doesn't" {
+  twist = ("twist", F64.nan())
+  ms = ("ms", 1.0)
+  data = Tagged { tilt: 0.0, tag: Map<Text, F64>.of_pairs([twist, ms]) }
+  reordered = Tagged { ..data, tag: Map<Text, F64>.of_pairs([ms, twist]) }
+  renamed = Tagged { ..data, tag: Map<Text, F64>.of_pairs([twist, ("age", 1.0)]) }
+  expect undo_after_edit(data, reordered) succeeds
+  expect undo_after_edit(data, renamed) fails StaleChange {}
+}
