@@ -83,6 +83,20 @@ test "data with private fields is compared as a whole" {
   expect undo_after_edit(plain, Private { ..plain, ms: 2 }) fails StaleChange {}
 }
 
+type Lent { tilt: F64, ms: Int }
+
+Lent is PointData {
+  fn blend(self, _next: Lent, _t: F64) -> Lent { self }
+}
+
+Lent is Same { may read }
+
+test "data can lend its private fields to be compared" {
+  data = Lent { tilt: F64.nan(), ms: 1 }
+  expect undo_after_edit(data, data) succeeds
+  expect undo_after_edit(data, Lent { ..data, ms: 2 }) fails StaleChange {}
+}
+
 type Careful { tilt: F64, ms: Int }
 
 Careful is PointData {
