@@ -1,12 +1,26 @@
 # Notes
 
 ## Open questions about the spec
+- **Should an undo refuse a list that only has the right length?** A stroke that was erased whole
+  leaves no piece to check. So erase A from [A, B], undo, erase B, and the first undo is accepted
+  again, giving [A, A]. A change could hold the ids of the strokes that it passes over, but then it
+  would be as long as the page, and would be refused after a reordering.
+- **Should data with private fields have to say how it's compared?** Today it needn't, and a NaN in
+  it lets an undo overwrite a later edit to its other fields, against rule 5. Requiring a `Same`
+  line would close that, and would stop such callers from compiling until they added one.
+- **Should an eraser that's finer than its coordinates be refused?** Today it's accepted, and can
+  miss a stroke of width 0, against rule 1. A radius of 1e-12 does at x = 1e6, and 1e-9 doesn't.
 - **Does the eraser touch the ink, or only the line through its points?** We chose the ink, since
   strokes have widths. A graze of a thick stroke's edge cuts through its whole width.
 - **What is a crumb?** We chose a leftover piece that's no longer than half of its stroke's greatest
   width, which works in any units. The caller can give a length instead.
 - **What is a crossing?** We count other strokes, locked or not, the stroke's own loops, and the end
-  of a stroke that rests on it, as in a T. In doubt, trimming stops early and erases less.
+  of a stroke that rests on it, as in a T. A bend whose ink touches it without crossing its center
+  line, as in a K, doesn't count, so a trim runs past that. Counting it would also stop trims
+  wherever two strokes brush.
+- **Is a length measured along the line, or by the ground that it covers?** We chose the line. So
+  where a pen trembled on one spot, a trim can stop at a loop that's too small to see, and a leftover
+  that looks like a dot can be too long to be a crumb.
 - **Does a piece need an id of its own?** The spec only asks that it name its original, so all the
   pieces of a stroke carry that stroke's id, and are told apart by their place in the list.
 
@@ -21,7 +35,8 @@
 
 ## Other rules
 - An overlap of less than about a millionth of the eraser's radius isn't a touch, so going over the
-  same path again erases nothing more.
+  same path again erases nothing more. Within one gesture it can still move a cut end by a rounding
+  error, and return a small area for that.
 - A cut end stops where its round cap just clears the eraser.
 - A gesture's first position erases on the spot, so a tap works. A refused position changes nothing.
 - A stroke that wasn't touched is never a crumb, however small it is.

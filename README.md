@@ -69,9 +69,11 @@ piece of 7: [(32, 0.5), (64, 1)]
 - **Ink** is taken to be straight between points, with round ends, and `width` is the width as it's
   drawn. If you smooth or antialias it, pad the area with `area.grown(margin)`.
 - **Undo in order.** A change fails with `StaleChange`, and alters nothing, if the list has another
-  length than it expects, or a stroke that it would remove is different.
+  length than it expects, or a stroke that it would remove is different. It checks nothing else, so
+  an undo that's out of turn can be accepted, and bring back a second copy of a stroke.
 - **Coordinates, widths and the radius** can't be over 1e12 in size, since an F64 is too coarse there
-  to place a cut well. A NaN in any of those is refused too.
+  to place a cut well. A NaN in any of those is refused too. Keep the radius over 1e-15 of your
+  largest coordinate, or the eraser can miss a stroke of width 0.
 
 To keep your own data with each point, say how to blend it, and use its type in place of `NoData`:
 
@@ -86,8 +88,8 @@ Timing is PointData {
 ```
 
 An undo compares your data field by field, and takes a NaN to be the same as a NaN. It can't see
-inside a record with private fields, so two of those that both hold a NaN count as the same.
-To tell them apart, give your type the trait `Same`, whose one method is
+inside a record with private fields, so two of those that both hold a NaN count as the same. To let
+it see, import `Same` and write `Timing is Same { may read }`, or give that trait's one method,
 `is_same(self, other: Self) -> Bool`. If your data is generic, its type parameters need `Same` too.
 
 demo/main.stet draws one swipe in each mode:
@@ -100,6 +102,9 @@ bench/main.stet times pages of a million points. With 40,000 strokes, starting o
 took about 1 ms, an average small move 0.01 ms, and a swipe across the page 2 to 9 ms. With all the
 points in one stroke, an average move took 8 ms and a swipe 100 ms in the slowest mode. The times for
 moves include fetching the pieces to draw.
+
+A trim's search for crossings can take quadratic time where many segments overlap. Trimming past
+32,000 points that lie within one pen's width took 2 s, and across 16,000 passes of shading 6 s.
 
 ## What's proved
 
@@ -135,8 +140,9 @@ moves include fetching the pieces to draw.
 
 - That all the touched ink goes, and that a touched stroke loses no more than its mode takes.
 - Where cuts and crossings fall, a new end's exact numbers, and which pieces are crumbs.
+- That a stroke's pieces are in order along it, and don't overlap.
 - That an area is no larger than it has to be, and what `strokes_in` returns for one.
 
 Those have examples, and are compared on random pages with a slow model that shares no geometry with
 the package (tests/model.tests, tests/redraw.tests and tests/crumbs.tests). The comparison of other
-kinds of point data, such as lists and variants, is tested by example.
+kinds of point data, such as lists, maps and variants, is only tested too.
