@@ -72,7 +72,7 @@ piece of 7: [(32, 0.5), (64, 1)]
   length than it expects, or a stroke that it would remove is different. It checks nothing else, so
   an undo that's out of turn can be accepted, and bring back a second copy of a stroke.
 - **Coordinates, widths and the radius** can't be over 1e12 in size, since an F64 is too coarse there
-  to place a cut well. A NaN in any of those is refused too. Keep the radius over 1e-15 of your
+  to place a cut well. A NaN in any of those is refused too. Keep the radius over 1e-13 of your
   largest coordinate, or the eraser can miss a stroke of width 0.
 
 To keep your own data with each point, say how to blend it, and use its type in place of `NoData`:
