@@ -8,21 +8,11 @@
 - **Should data with private fields have to say how it's compared?** Today it needn't, and a NaN in
   it lets an undo overwrite a later edit to its other fields, against rule 5. Requiring a `Same`
   line would close that, and would stop such callers from compiling until they added one.
-- **Should an eraser that's finer than its coordinates be refused?** Today it's accepted, and can
-  miss a stroke of width 0, against rule 1. A radius of 1e-12 does at x = 1e6, and 1e-9 doesn't.
-- **Does the eraser touch the ink, or only the line through its points?** We chose the ink, since
-  strokes have widths. A graze of a thick stroke's edge cuts through its whole width.
 - **What is a crumb?** We chose a leftover piece that's no longer than half of its stroke's greatest
   width, which works in any units. The caller can give a length instead.
-- **What is a crossing?** We count other strokes, locked or not, the stroke's own loops, and the end
-  of a stroke that rests on it, as in a T. A bend whose ink touches it without crossing its center
-  line, as in a K, doesn't count, so a trim runs past that. Counting it would also stop trims
-  wherever two strokes brush.
 - **Is a length measured along the line, or by the ground that it covers?** We chose the line. So
   where a pen trembled on one spot, a trim can stop at a loop that's too small to see, and a leftover
   that looks like a dot can be too long to be a crumb.
-- **Does a piece need an id of its own?** The spec only asks that it name its original, so all the
-  pieces of a stroke carry that stroke's id, and are told apart by their place in the list.
 
 ## Rules that must always hold
 1. A swipe erases everything along its path, however far apart its samples or a stroke's points are.
@@ -34,6 +24,11 @@
 6. Nothing changes outside the area that I'm told to redraw.
 
 ## Other rules
+- Touching goes by the ink, and not by the line through its points. A graze of a thick stroke's edge
+  cuts through its whole width.
+- All the pieces of a stroke carry its id, and are told apart by their place in the list.
+- An eraser that's finer than its coordinates is accepted, and rule 1 holds only within README.md's
+  limit. A radius of 1e-12 can miss a stroke of width 0 at x = 1e6.
 - An overlap of less than about a millionth of the eraser's radius isn't a touch, so going over the
   same path again erases nothing more. Within one gesture it can still move a cut end by a rounding
   error, and return a small area for that.
@@ -42,6 +37,8 @@
 - A stroke that wasn't touched is never a crumb, however small it is.
 - Trimming goes by the crossings that were there when the gesture began. With none on one side of
   the touch, the stroke is removed up to that end.
+- Other strokes make crossings, whether or not they're locked. A T is a crossing, and a bend that
+  only touches, as in a K, isn't.
 - A stroke's own loop is a crossing only if it's longer than twice the stroke's greatest width.
   Strokes that run along each other don't cross.
 - A stroke's end, or a dot, rests on a stroke if their inks touch. Trimming then stops at the spot

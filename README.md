@@ -66,6 +66,8 @@ piece of 7: [(32, 0.5), (64, 1)]
   original's points, and only a new end is interpolated.
 - **Crumbs are dropped.** Those are leftover pieces no longer than half of their stroke's greatest
   width, or than the Eraser's `crumb_length` if you give one.
+- **A crossing** is where center lines cross, or where a stroke's end rests on the ink, as in a T.
+  A bend that only touches, as in a K, isn't one, so a trim runs past it.
 - **Ink** is taken to be straight between points, with round ends, and `width` is the width as it's
   drawn. If you smooth or antialias it, pad the area with `area.grown(margin)`.
 - **Undo in order.** A change fails with `StaleChange`, and alters nothing, if the list has another

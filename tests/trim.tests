@@ -113,6 +113,11 @@ test "the stem of a T stops a trim if its ink reaches the bar" {
   expect left([rail(), line("stem", [(70.0, 30.0), (70.0, 2.1)])], [(90.0, 0.0)]) == ""
 }
 
+test "a bend that only touches, as in a K, doesn't stop a trim" {
+  arms = line("arms", [(50.0, 30.0), (70.0, 0.5), (90.0, 30.0)])
+  expect left([rail(), arms], [(90.0, 0.0)]) == ""
+}
+
 test "a stem stops a trim at its nearest spot, however dense the bar's points are" {
   bar = line("bar", List.filled_by(401, step => (F64(step / 2) / 2.0, 0.0)))
   pieces = erase([bar, line("stem", [(70.2, 30.0), (70.2, 0.5)])], trim, [(90.0, 0.0)]).strokes
