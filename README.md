@@ -18,7 +18,7 @@ Add it to your program with `stet add PATH_TO_THIS_FOLDER ink/eraser`.
 import ink/eraser { Eraser, Gesture, NoData, Point, Stroke }
 
 fn main() {
-  // The strokes are in drawing order. Their ids are Ints here, but can be Texts or records.
+  // The strokes are in drawing order. Their ids are Ints here, but can be any Map key.
   var strokes: List<Stroke<Int, NoData>> = [
     Stroke<Int, NoData>.new(7, [
       Point { x: 0.0, y: 0.0, width: 2.0, pressure: 0.0, data: NoData {} },

@@ -15,22 +15,22 @@ pub trait PointData = stroke.PointData
 pub trait Same = same.Same
 pub type NoData = stroke.NoData
 pub type Point<Data: PointData> = stroke.Point<Data>
-pub type Stroke<Id: Equal + Copy + Owned, Data: PointData> = stroke.Stroke<Id, Data>
+pub type Stroke<Id: Key + Copy + Owned, Data: PointData> = stroke.Stroke<Id, Data>
 pub type InvalidStroke = stroke.InvalidStroke
 pub type Rect = rect.Rect
 
 pub type Mode = gesture.Mode
 pub type Eraser = gesture.Eraser
 pub type InvalidEraser = gesture.InvalidEraser
-pub type Gesture<Id: Equal + Copy + Owned, Data: PointData> = gesture.Gesture<Id, Data>
-pub type Erasure<Id: Equal + Copy + Owned, Data: PointData> = gesture.Erasure<Id, Data>
+pub type Gesture<Id: Key + Copy + Owned, Data: PointData> = gesture.Gesture<Id, Data>
+pub type Erasure<Id: Key + Copy + Owned, Data: PointData> = gesture.Erasure<Id, Data>
 
-pub type Change<Id: Equal + Copy + Owned, Data: PointData> = change.Change<Id, Data>
-pub type Replacement<Id: Equal + Copy + Owned, Data: PointData> = change.Replacement<Id, Data>
+pub type Change<Id: Key + Copy + Owned, Data: PointData> = change.Change<Id, Data>
+pub type Replacement<Id: Key + Copy + Owned, Data: PointData> = change.Replacement<Id, Data>
 pub type StaleChange = change.StaleChange
 
 // Makes a whole gesture, along a path of (x, y) positions.
-pub fn erase<Id: Equal + Copy + Owned, Data: PointData>(
+pub fn erase<Id: Key + Copy + Owned, Data: PointData>(
   take strokes: List<Stroke<Id, Data>>,
   eraser: Eraser,
   path: [(F64, F64)],

@@ -4,13 +4,13 @@ import ./stroke { PointData, Stroke }
 
 // Passes over some strokes, and then swaps the next few for others. Counting from the end of the
 // last replacement gives the same number before the change as after it.
-pub data Replacement<Id: Equal + Copy + Owned, Data: PointData> {
+pub data Replacement<Id: Key + Copy + Owned, Data: PointData> {
   kept_before: Size,
   removed: List<Stroke<Id, Data>>,
   added: List<Stroke<Id, Data>>,
 }
 
-pub data Change<Id: Equal + Copy + Owned, Data: PointData> {
+pub data Change<Id: Key + Copy + Owned, Data: PointData> {
   // These are in drawing order.
   replacements: List<Replacement<Id, Data>>,
   // How many strokes follow the last replacement.
@@ -108,7 +108,7 @@ pub fn Change.reversed(self) -> Change<Id, Data> {
   Change { replacements, kept_after: @kept_after, redraw: @redraw }
 }
 
-fn are_same<Id: Equal + Copy + Owned, Data: PointData>(
+fn are_same<Id: Key + Copy + Owned, Data: PointData>(
   found: [Stroke<Id, Data>],
   expected: [Stroke<Id, Data>],
 ) -> Bool {
@@ -150,7 +150,7 @@ pub spec fn Change.rewrites(self, before: [Stroke<Id, Data>], after: [Stroke<Id,
     and identical(before[before.size - @kept_after..], after[after.size - @kept_after..])
 }
 
-pub spec fn all_found<Id: Equal + Copy + Owned, Data: PointData>(
+pub spec fn all_found<Id: Key + Copy + Owned, Data: PointData>(
   replacements: [Replacement<Id, Data>],
   before: [Stroke<Id, Data>],
 ) -> Bool {
@@ -166,14 +166,14 @@ pub spec fn Replacement.is_found(self, before: [Stroke<Id, Data>], in_before: In
     and are_alike(before[removed_at..removed_at + @removed.size], @removed)
 }
 
-pub spec fn are_alike<Id: Equal + Copy + Owned, Data: PointData>(
+pub spec fn are_alike<Id: Key + Copy + Owned, Data: PointData>(
   found: [Stroke<Id, Data>],
   expected: [Stroke<Id, Data>],
 ) -> Bool {
   found.size == expected.size and every index, stroke in found { stroke.is_like(expected[index]) }
 }
 
-pub spec fn all_written<Id: Equal + Copy + Owned, Data: PointData>(
+pub spec fn all_written<Id: Key + Copy + Owned, Data: PointData>(
   replacements: [Replacement<Id, Data>],
   before: [Stroke<Id, Data>],
   after: [Stroke<Id, Data>],
@@ -217,7 +217,7 @@ pub spec fn Change.adds(self, stroke: Stroke<Id, Data>) -> Bool {
   }
 }
 
-pub spec fn is_among<Id: Equal + Copy + Owned, Data: PointData>(
+pub spec fn is_among<Id: Key + Copy + Owned, Data: PointData>(
   stroke: Stroke<Id, Data>,
   strokes: [Stroke<Id, Data>],
 ) -> Bool {
@@ -232,7 +232,7 @@ pub spec fn Replacement.is_erasure(self) -> Bool {
     and every piece in @added { piece.is_piece_of(@removed[0]) }
 }
 
-pub spec fn all_match<Id: Equal + Copy + Owned, Data: PointData>(
+pub spec fn all_match<Id: Key + Copy + Owned, Data: PointData>(
   replacements: [Replacement<Id, Data>],
   before: [Stroke<Id, Data>],
   after: [Stroke<Id, Data>],
@@ -262,13 +262,13 @@ pub spec fn Replacement.matches(
 }
 
 // How many strokes some replacements account for, before they're made.
-pub spec fn size_before<Id: Equal + Copy + Owned, Data: PointData>(
+pub spec fn size_before<Id: Key + Copy + Owned, Data: PointData>(
   replacements: [Replacement<Id, Data>],
 ) -> Int {
   replacements.sum(replacement => replacement.kept_before + replacement.removed.size)
 }
 
-pub spec fn size_after<Id: Equal + Copy + Owned, Data: PointData>(
+pub spec fn size_after<Id: Key + Copy + Owned, Data: PointData>(
   replacements: [Replacement<Id, Data>],
 ) -> Int {
   replacements.sum(replacement => replacement.kept_before + replacement.added.size)

@@ -48,7 +48,7 @@ pub InvalidEraser is Shown {
 }
 
 // What a gesture did.
-pub data Erasure<Id: Equal + Copy + Owned, Data: PointData> {
+pub data Erasure<Id: Key + Copy + Owned, Data: PointData> {
   // All that survives, in drawing order.
   strokes: List<Stroke<Id, Data>>,
   // Holds all the ink that was removed, and is none if there wasn't any.
@@ -72,7 +72,7 @@ pub spec fn Erasure.lists_only_touched(self, path: [(F64, F64)], radius: F64) ->
 }
 
 // One movement of the eraser, from when it's put down until it's lifted.
-pub type Gesture<Id: Equal + Copy + Owned, Data: PointData> {
+pub type Gesture<Id: Key + Copy + Owned, Data: PointData> {
   eraser: Eraser,
   // The strokes as they were when the gesture began.
   pub readonly originals: List<Stroke<Id, Data>>,

@@ -39,7 +39,7 @@ pub InvalidStroke is Shown {
 }
 
 // A stroke, or a piece of one. Copies share their points, so a list of strokes is cheap to copy.
-pub type Stroke<Id: Equal + Copy + Owned, Data: PointData> {
+pub type Stroke<Id: Key + Copy + Owned, Data: PointData> {
   pub readonly id: Id,
   pub is_locked: Bool,
   samples: Frozen<List<Point<Data>>>,
@@ -118,7 +118,7 @@ pub fn Stroke.is_same_as(self, other: Stroke<Id, Data>) -> Bool {
   claim result == @is_like(other)
   claim if identical(self, other) { result }
 
-  if not is_same_whole(@id, other.id) or @is_locked != other.is_locked { return false }
+  if @id != other.id or @is_locked != other.is_locked { return false }
   if @points().size != other.points().size { return false }
   for index, point in @points() {
     if not point.is_same_as(other.points()[index]) { return false }
@@ -146,7 +146,7 @@ fn disc_of<Data: PointData>(point: Point<Data>) -> Disc {
   Disc { center: vec2(point.x, point.y), radius: point.width / 2.0 }
 }
 
-pub spec fn locked<Id: Equal + Copy + Owned, Data: PointData>(
+pub spec fn locked<Id: Key + Copy + Owned, Data: PointData>(
   strokes: [Stroke<Id, Data>],
 ) -> [Stroke<Id, Data>] {
   strokes.filter(stroke => stroke.is_locked)
@@ -154,7 +154,7 @@ pub spec fn locked<Id: Equal + Copy + Owned, Data: PointData>(
 
 // Whether one stroke can stand in for another, as after it's been saved and loaded again.
 pub spec fn Stroke.is_like(self, other: Stroke<Id, Data>) -> Bool {
-  is_like(@id, other.id)
+  @id == other.id
     and @is_locked == other.is_locked
     and @points().size == other.points().size
     and every index, point in @points() { point.is_like(other.points()[index]) }
