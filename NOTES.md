@@ -1,10 +1,11 @@
 # Notes
 
 ## Open questions about the spec
-- **Should an undo refuse a list that only has the right length?** A stroke that was erased whole
-  leaves no piece to check. So erase A from [A, B], undo, erase B, and the first undo is accepted
-  again, giving [A, A]. A change could hold the ids of the strokes that it passes over, but then it
-  would be as long as the page, and would be refused after a reordering.
+- **Is it right to refuse an undo that would put a piece between other pieces of its stroke?** Cut a
+  stroke in four, erase the second piece, delete a stroke below them and draw one on top. The place
+  is now between the third and fourth pieces, so its neighbors still have the right id, and the
+  ticket's two checks pass. But the piece wouldn't be between its old neighbors, so we refuse that
+  too. It only applies where a neighbor shares an id with a stroke that the gesture changed.
 - **Should data with private fields have to say how it's compared?** Today it needn't, and a NaN in
   it lets an undo overwrite a later edit to its other fields, against rule 5. Requiring a `Same`
   line would close that, and would stop such callers from compiling until they added one.
@@ -20,8 +21,10 @@
 3. Untouched and locked strokes come back exactly as they were.
 4. Every piece names its original stroke, keeps that stroke's place in the drawing order, and has
    the pressure and data that the stroke had there.
-5. One undo brings back exactly what I had before the gesture, and never overwrites later work.
-6. Nothing changes outside the area that I'm told to redraw.
+5. One undo brings back exactly what I had before the gesture. An undo or a redo never doubles ink or
+   overwrites later work, and one that's made in turn is always accepted.
+6. A stroke that's brought back goes in its pieces' place, or between its old neighbors.
+7. Nothing changes outside the area that I'm told to redraw.
 
 ## Other rules
 - Touching goes by the ink, and not by the line through its points. A graze of a thick stroke's edge
@@ -44,5 +47,6 @@
 - A stroke's end, or a dot, rests on a stroke if their inks touch. Trimming then stops at the spot
   nearest to it. If the last points are hidden under a wider one, as when a pen thins as it's
   lifted, that one counts as the end too.
-- An undo checks only the list's length and the pieces that it would remove. If other strokes were
-  swapped or reordered since, it keeps them, and puts each original back by its old index.
+- A change doesn't grow with the unrelated strokes on the page. It knows an unrelated neighbor only
+  by its id, so it can't tell two pieces of such a stroke apart.
+- A redo brings nothing back, so it doesn't check any neighbors.

@@ -60,7 +60,7 @@ piece of 7: [(32, 0.5), (64, 1)]
 | `gesture.finish()` | Returns the surviving `strokes`, the `redraw` area and the `change`. |
 | `erase(strokes, eraser, path)` | Makes a whole gesture from a list of `(x, y)`. |
 | `change.undo(edit strokes)`, `change.apply(edit strokes)` | Undoes or redoes it. Then redraw `change.redraw`. |
-| `change.replacements` | Lists each stroke that was replaced and its pieces, for saving or syncing. |
+| `change.replacements` | Lists each stroke that was replaced and its pieces, for saving or syncing. To save a change itself, keep its other fields too. |
 
 - **A piece is a stroke** with its original's id, in its original's place in the list. It keeps the
   original's points, and only a new end is interpolated.
@@ -70,9 +70,13 @@ piece of 7: [(32, 0.5), (64, 1)]
   A bend that only touches, as in a K, isn't one, so a trim runs past it.
 - **Ink** is taken to be straight between points, with round ends, and `width` is the width as it's
   drawn. If you smooth or antialias it, pad the area with `area.grown(margin)`.
-- **Undo in order.** A change fails with `StaleChange`, and alters nothing, if the list has another
-  length than it expects, or a stroke that it would remove is different. It checks nothing else, so
-  an undo that's out of turn can be accepted, and bring back a second copy of a stroke.
+- **An undo or a redo keeps later edits to other strokes,** and accepts strokes that were saved and
+  loaded again. It fails with `StaleChange`, and alters nothing, if any of these is so:
+  - The list has another length than it expects, or a stroke that it would remove isn't in its place.
+  - The strokes that share an id with one that it removes or brings back aren't just those that it
+    expects, unedited and in order.
+  - It would bring back a stroke that left no pieces, and a neighbor of that place has another id
+    than the gesture left there. A neighbor that's one of the strokes above has to be the same one.
 - **Coordinates, widths and the radius** can't be over 1e12 in size, since an F64 is too coarse there
   to place a cut well. A NaN in any of those is refused too. Keep the radius over 1e-13 of your
   largest coordinate, or the eraser can miss a stroke of width 0.
@@ -117,9 +121,9 @@ A trim's search for crossings can take quadratic time where many segments overla
   width and pressure within those of two neighboring points, and their data blended.
 - **A gesture's change is accepted by the strokes that it was made for.** Applying it gives exactly
   the survivors, undoing it gives exactly the originals, and redoing it gives the survivors again.
-- **An undo or a redo overwrites no later work.** It's accepted exactly when the list has the length
-  that it expects, and each stroke that it would remove has the id, lock and points that it lists.
-  Every other stroke is kept as it is then, in order.
+- **An undo or a redo overwrites no later work.** It's refused exactly in the cases above, where
+  strokes are compared by their id, lock and points. Every stroke but those that it lists is kept as
+  it is then, in order.
 - **What a move erases is inside the area that it returns.** Each spot that goes, even in a crumb,
   lies on a stretch whose ends and points have their ink in that area. A move that returns none
   erases nothing, and no move brings ink back. The gesture's area holds each move's, and its change

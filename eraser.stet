@@ -27,6 +27,8 @@ pub type Erasure<Id: Key + Copy + Owned, Data: PointData> = gesture.Erasure<Id, 
 
 pub type Change<Id: Key + Copy + Owned, Data: PointData> = change.Change<Id, Data>
 pub type Replacement<Id: Key + Copy + Owned, Data: PointData> = change.Replacement<Id, Data>
+pub type Landmarks<Id: Key + Copy + Owned, Data: PointData> = change.Landmarks<Id, Data>
+pub type Gap<Id: Key + Copy + Owned> = change.Gap<Id>
 pub type StaleChange = change.StaleChange
 
 // Makes a whole gesture, along a path of (x, y) positions.

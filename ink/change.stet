@@ -10,11 +10,32 @@ pub data Replacement<Id: Key + Copy + Owned, Data: PointData> {
   added: List<Stroke<Id, Data>>,
 }
 
+// A place where a stroke is to come back, with none to replace there.
+pub data Gap<Id: Key + Copy + Owned> {
+  // The ids of its neighbors, or none at an end of the list.
+  below: Id?,
+  above: Id?,
+  // How many kin are below it. This is only given if a neighbor is kin, to tell it from the others
+  // that have its id.
+  kin_below: Size?,
+}
+
+// What a change needs to know of a list, to be sure that it's still in turn there.
+pub data Landmarks<Id: Key + Copy + Owned, Data: PointData> {
+  // The change's *kin* are the strokes that have the id of one that it removes or adds.
+  kin: List<Stroke<Id, Data>>,
+  // There's an item for each replacement, which is none unless that removes nothing.
+  gaps: List<Gap<Id>?>,
+}
+
 pub data Change<Id: Key + Copy + Owned, Data: PointData> {
   // These are in drawing order.
   replacements: List<Replacement<Id, Data>>,
   // How many strokes follow the last replacement.
   kept_after: Size,
+  // The landmarks of the list that this was made from, and of the one that it made.
+  before: Landmarks<Id, Data>,
+  after: Landmarks<Id, Data>,
   // The area to redraw after applying or undoing this.
   redraw: Rect?,
 }
@@ -24,6 +45,28 @@ pub data StaleChange {}
 
 pub StaleChange is Shown {
   fn text(self) -> Text { "the strokes aren't the ones that this change was made for" }
+}
+
+// Returns the change that has turned one list into another by these replacements.
+internal fn Change.between(
+  before: [Stroke<Id, Data>],
+  after: [Stroke<Id, Data>],
+  take replacements: List<Replacement<Id, Data>>,
+  kept_after: Size,
+  redraw: Rect?,
+) -> Change<Id, Data> {
+  claim identical(result.replacements, old replacements)
+  claim result.kept_after == kept_after and identical(result.redraw, redraw)
+  claim result.before.are_taken_from(before, result.replacements)
+  claim result.after.are_taken_from(after, swapped(result.replacements))
+
+  Change {
+    before: Landmarks<Id, Data>.of(before, replacements),
+    after: Landmarks<Id, Data>.of(after, swapped(replacements)),
+    replacements,
+    kept_after,
+    redraw,
+  }
 }
 
 pub fn Change.is_empty(self) -> Bool { @replacements.is_empty() }
@@ -64,6 +107,10 @@ pub fn Change.apply(self, edit strokes: List<Stroke<Id, Data>>) fails StaleChang
   }
 
   if strokes.size - at != @kept_after { fail StaleChange {} }
+
+  found = Landmarks<Id, Data>.of(strokes, @replacements)
+  if found.gaps != @before.gaps or not are_same(found.kin, @before.kin) { fail StaleChange {} }
+
   changed.extend(strokes[at..])
   strokes = changed
 }
@@ -99,24 +146,86 @@ pub fn Change.reversed(self) -> Change<Id, Data> {
     }
   }
 
-  replacements = @replacements.map(forward => Replacement {
+  Change {
+    replacements: swapped(@replacements),
+    kept_after: @kept_after,
+    before: @after,
+    after: @before,
+    redraw: @redraw,
+  }
+}
+
+fn swapped<Id: Key + Copy + Owned, Data: PointData>(
+  replacements: [Replacement<Id, Data>],
+) -> List<Replacement<Id, Data>> {
+  replacements.map(forward => Replacement {
     kept_before: forward.kept_before,
     removed: forward.added,
     added: forward.removed,
   })
+}
 
-  Change { replacements, kept_after: @kept_after, redraw: @redraw }
+// Finds a list's landmarks, for replacements that are about to be made in it.
+fn Landmarks.of(
+  strokes: [Stroke<Id, Data>],
+  replacements: [Replacement<Id, Data>],
+) -> Landmarks<Id, Data> {
+  claim result.are_taken_from(strokes, replacements)
+
+  ids = ids_in(replacements)
+  var kin = List<Stroke<Id, Data>>(), gaps = List<Gap<Id>?>(), at = 0
+  for index, replacement in replacements {
+    invariant at == size_before(replacements[..index]) and 0 <= at <= strokes.size
+    invariant identical(kin, kin_in(strokes[..at], replacements))
+    invariant gaps.size == index
+    invariant every done, gap in gaps { is_gap_of(gap, done, strokes, replacements) }
+
+    start = at + replacement.kept_before
+    end = start + replacement.removed.size
+    kin.append(strokes[at..end].filter(stroke => ids.has(stroke.id)))
+    gaps.push(if start == end { Gap<Id>.at(strokes, start, ids, kin.size) } else { none })
+    at = end
+  }
+
+  kin.append(strokes[at..].filter(stroke => ids.has(stroke.id)))
+  Landmarks { kin, gaps }
+}
+
+fn Gap.at<Id: Key + Copy + Owned, Data: PointData>(
+  strokes: [Stroke<Id, Data>],
+  index: Int,
+  kin_ids: Set<Id>,
+  kin_below: Size,
+) -> Gap<Id> {
+  (below, above) = (strokes.get(index - 1)?.id, strokes.get(index)?.id)
+  is_beside_kin = [below, above].any(side => side is some(id) and kin_ids.has(id))
+  Gap { below, above, kin_below: if is_beside_kin { kin_below } else { none } }
+}
+
+fn ids_in<Id: Key + Copy + Owned, Data: PointData>(
+  replacements: [Replacement<Id, Data>],
+) -> Set<Id> {
+  claim every id: Id { result.has(id) == is_listed(id, replacements) }
+
+  var ids = Set<Id>()
+  for index, replacement in replacements {
+    invariant every id: Id { ids.has(id) == is_listed(id, replacements[..index]) }
+
+    ids.extend(replacement.removed.map(stroke => stroke.id))
+    ids.extend(replacement.added.map(stroke => stroke.id))
+  }
+
+  ids
 }
 
 fn are_same<Id: Key + Copy + Owned, Data: PointData>(
   found: [Stroke<Id, Data>],
   expected: [Stroke<Id, Data>],
 ) -> Bool {
-  require found.size == expected.size
-
   claim result == are_alike(found, expected)
   claim if identical(found, expected) { result }
 
+  if found.size != expected.size { return false }
   for index, stroke in found {
     if not stroke.is_same_as(expected[index]) { return false }
   }
@@ -127,18 +236,80 @@ fn are_same<Id: Key + Copy + Owned, Data: PointData>(
 // The claims above are written in terms of these definitions, which are never compiled.
 
 // Whether this change is exactly the difference between two lists. It accounts for every stroke in
-// both, and those that it passes over are identical.
+// both, those that it passes over are identical, and it has the landmarks of each.
 pub spec fn Change.turns(self, before: [Stroke<Id, Data>], after: [Stroke<Id, Data>]) -> Bool {
   all_match(@replacements, before, after)
+    and @before.are_taken_from(before, @replacements)
+    and @after.are_taken_from(after, swapped(@replacements))
     and before.size == size_before(@replacements) + @kept_after
     and after.size == size_after(@replacements) + @kept_after
     and identical(before[before.size - @kept_after..], after[after.size - @kept_after..])
 }
 
-// Whether a list has the length that this change expects, and each stroke that it would remove is
-// like the one that it lists.
+// Whether a list has the length and the landmarks that this change expects, and each stroke that it
+// would remove is like the one that it lists.
 pub spec fn Change.fits(self, before: [Stroke<Id, Data>]) -> Bool {
-  before.size == size_before(@replacements) + @kept_after and all_found(@replacements, before)
+  before.size == size_before(@replacements) + @kept_after
+    and all_found(@replacements, before)
+    and are_alike(kin_in(before, @replacements), @before.kin)
+    and are_gaps_of(@before.gaps, before, @replacements)
+}
+
+pub spec fn Landmarks.are_taken_from(
+  self,
+  strokes: [Stroke<Id, Data>],
+  replacements: [Replacement<Id, Data>],
+) -> Bool {
+  identical(@kin, kin_in(strokes, replacements)) and are_gaps_of(@gaps, strokes, replacements)
+}
+
+pub spec fn kin_in<Id: Key + Copy + Owned, Data: PointData>(
+  strokes: [Stroke<Id, Data>],
+  replacements: [Replacement<Id, Data>],
+) -> [Stroke<Id, Data>] {
+  strokes.filter(stroke => is_listed(stroke.id, replacements))
+}
+
+pub spec fn is_listed<Id: Key + Copy + Owned, Data: PointData>(
+  id: Id,
+  replacements: [Replacement<Id, Data>],
+) -> Bool {
+  any replacement in replacements {
+    (any stroke in replacement.removed { stroke.id == id })
+      or (any stroke in replacement.added { stroke.id == id })
+  }
+}
+
+pub spec fn are_gaps_of<Id: Key + Copy + Owned, Data: PointData>(
+  gaps: [Gap<Id>?],
+  strokes: [Stroke<Id, Data>],
+  replacements: [Replacement<Id, Data>],
+) -> Bool {
+  gaps.size == replacements.size
+    and every index, gap in gaps { is_gap_of(gap, index, strokes, replacements) }
+}
+
+// Whether a gap describes the place where one of the replacements is made.
+pub spec fn is_gap_of<Id: Key + Copy + Owned, Data: PointData>(
+  item: Gap<Id>?,
+  index: Int,
+  strokes: [Stroke<Id, Data>],
+  replacements: [Replacement<Id, Data>],
+) -> Bool {
+  replacement = replacements.get(index) else return false
+  gap = item else return not replacement.removed.is_empty()
+  place = size_before(replacements[..index]) + replacement.kept_before
+  is_beside_kin = (gap.below is some(id) and is_listed(id, replacements))
+    or (gap.above is some(id) and is_listed(id, replacements))
+  replacement.removed.is_empty()
+    and 0 <= place <= strokes.size
+    and gap.below == strokes.get(place - 1)?.id
+    and gap.above == strokes.get(place)?.id
+    and if gap.kin_below is some(count) {
+      is_beside_kin and count == kin_in(strokes[..place], replacements).size
+    } else {
+      not is_beside_kin
+    }
 }
 
 // Whether a list is what this change makes of another: the strokes that it passes over, identical

@@ -263,7 +263,7 @@ pub fn Gesture.finish(self) -> Erasure<Id, Data> {
     }
   }
 
-  change = Change { replacements, kept_after: kept, redraw: @redraw }
+  change = Change<Id, Data>.between(@originals, survivors, replacements, kept, @redraw)
   Erasure { strokes: survivors, redraw: @redraw, change }
 }
 

@@ -84,3 +84,12 @@ test "a stroke that left pieces comes back in their place, whatever is beside th
   change.undo(edit page)
   expect described(page) == described(bars([9, 2, 4, 3, 5]))
 }
+
+test "a change doesn't grow with the unrelated strokes on the page" {
+  var page = bars(List.filled_by(each(3, 1000), n => n))
+  _ = tap(edit page, cut, 1)
+  change = tap(edit page, whole, 1, x: 10.0)
+  expect (change.replacements.size, change.before.gaps.size, change.after.gaps.size) == (1, 1, 1)
+  expect described(change.before.kin) == "1 0,20 47,20; 1 53,20 100,20"
+  expect described(change.after.kin) == "1 53,20 100,20"
+}
