@@ -124,6 +124,8 @@ A trim's search for crossings can take quadratic time where many segments overla
 - **An undo or a redo overwrites no later work.** It's refused exactly in the cases above, where
   strokes are compared by their id, lock and points. Every stroke but those that it lists is kept as
   it is then, in order.
+- **An undo doubles no stroke,** whatever the list has become. If it's accepted, each id that the
+  gesture changed has as many strokes as it had before the gesture, and any other keeps its number.
 - **What a move erases is inside the area that it returns.** Each spot that goes, even in a crumb,
   lies on a stretch whose ends and points have their ink in that area. A move that returns none
   erases nothing, and no move brings ink back. The gesture's area holds each move's, and its change

@@ -1,5 +1,9 @@
 // The package's laws. This file is only here for its proofs, and can't be imported.
 import ./eraser { Eraser, PointData, Stroke, erase }
+import ./ink/change {
+  Change, Replacement, all_found, all_written, are_alike, is_listed, kin_in, size_after,
+  size_before,
+}
 
 // Generic code is proved for the types that it's given. This one's floats may be NaN.
 pub data Tilt { degrees: F64, heading: F64 }
@@ -40,3 +44,94 @@ pub proof fn data_is_compared_by_field(a: Stroke<Int, Tilt>, b: Stroke<Int, Tilt
 }
 
 spec fn is_unedited(a: F64, b: F64) -> Bool { a == b or (a.is_nan() and b.is_nan()) }
+
+// Whatever a page has become since a gesture, an undo that's accepted doubles no stroke. An id that
+// the gesture changed has as many strokes as it had before that, and any other keeps its number.
+pub fn undo_doubles_nothing(
+  original: Ink,
+  eraser: Eraser,
+  path: [(F64, F64)],
+  page: Ink,
+  id: Int,
+) -> ProofOnly<Bool> {
+  claim result
+
+  erasure = erase(original, eraser, path) catch _ { return proof_only(true) }
+  var strokes = copy page
+  erasure.change.undo(edit strokes) catch _ { return proof_only(true) }
+
+  // The undo gains as many here as it would on the survivors, which had just as many to begin with.
+  spec undo = erasure.change.reversed()
+  proof counts_follow(undo, page, strokes, id)
+  proof counts_follow(undo, erasure.strokes, original, id)
+  proof kin_are_counted(undo.replacements, page, erasure.strokes, id)
+  proof_only(
+    count_of(id, strokes)
+      == count_of(id, if is_listed(id, erasure.change.replacements) { original } else { page })
+  )
+}
+
+spec fn count_of(id: Int, strokes: [Stroke<Int, Tilt>]) -> Int {
+  strokes.count(stroke => stroke.id == id)
+}
+
+// How many more strokes have an id once some replacements are made.
+spec fn gain(id: Int, replacements: [Replacement<Int, Tilt>]) -> Int {
+  claim is_listed(id, replacements) or result == 0
+
+  replacements.sum(step => count_of(id, step.added) - count_of(id, step.removed))
+}
+
+proof fn counts_follow(
+  change: Change<Int, Tilt>,
+  before: [Stroke<Int, Tilt>],
+  after: [Stroke<Int, Tilt>],
+  id: Int,
+) {
+  require change.rewrites(before, after), all_found(change.replacements, before)
+
+  claim count_of(id, after) == count_of(id, before) + gain(id, change.replacements)
+
+  counts_follow_up_to(change.replacements, change.replacements.size, before, after, id)
+}
+
+proof fn counts_follow_up_to(
+  steps: [Replacement<Int, Tilt>],
+  done: Int,
+  before: [Stroke<Int, Tilt>],
+  after: [Stroke<Int, Tilt>],
+  id: Int,
+) {
+  require 0 <= done <= steps.size, all_written(steps, before, after), all_found(steps, before)
+
+  claim 0 <= size_before(steps[..done]) <= before.size
+    and 0 <= size_after(steps[..done]) <= after.size
+  claim count_of(id, after[..size_after(steps[..done])])
+    == count_of(id, before[..size_before(steps[..done])]) + gain(id, steps[..done])
+
+  if done > 0 {
+    counts_follow_up_to(steps, done - 1, before, after, id)
+    spec step = steps[done - 1]
+    spec start = size_before(steps[..done - 1]) + step.kept_before
+    alike_are_counted(before[start..start + step.removed.size], step.removed, id)
+  }
+}
+
+proof fn alike_are_counted(a: [Stroke<Int, Tilt>], b: [Stroke<Int, Tilt>], id: Int) {
+  require are_alike(a, b)
+
+  claim count_of(id, a) == count_of(id, b)
+}
+
+proof fn kin_are_counted(
+  steps: [Replacement<Int, Tilt>],
+  a: [Stroke<Int, Tilt>],
+  b: [Stroke<Int, Tilt>],
+  id: Int,
+) {
+  require are_alike(kin_in(a, steps), kin_in(b, steps))
+
+  claim if is_listed(id, steps) { count_of(id, a) == count_of(id, b) }
+
+  alike_are_counted(kin_in(a, steps), kin_in(b, steps), id)
+}
