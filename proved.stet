@@ -132,6 +132,4 @@ proof fn kin_are_counted(
   require are_alike(kin_in(a, steps), kin_in(b, steps))
 
   claim if is_listed(id, steps) { count_of(id, a) == count_of(id, b) }
-
-  alike_are_counted(kin_in(a, steps), kin_in(b, steps), id)
 }
