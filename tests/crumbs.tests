@@ -1,7 +1,7 @@
 import eraser { Eraser, Mode, erase }
 import ./drawing { Line, described, line, point }
-import ./model { are_same, distance_to }
-import ./scenes { scene }
+import ./model { are_same, size_between }
+import ./scenes { scene, with_pauses }
 
 const cut = Eraser { mode: :cut, radius: 4.0 }
 
@@ -38,10 +38,12 @@ test "the caller can say how long a crumb is, and the redraw holds it" {
   expect described(erase(rule(), keep_all, [(5.1, 0.0)]).strokes) == "a 0,0 0.1,0; a 10.1,0 64,0"
 }
 
-test "a piece is measured along its line, and not from end to end" {
+test "a piece is measured by the ground that it covers, and not from end to end or along its line" {
   hook = line("a", [(0.0, 0.0), (0.0, 9.0), (0.5, 0.0), (64.0, 0.0)])
-  pieces = erase([hook], Eraser { ..cut, crumb_length: 10.0 }, [(6.0, 0.0)]).strokes
+  pieces = erase([hook], Eraser { ..cut, crumb_length: 9.05 }, [(6.0, 0.0)]).strokes
   expect described(pieces) == "a 0,0 0,9 0.5,0 1,0; a 11,0 64,0"
+  expect described(erase([hook], Eraser { ..cut, crumb_length: 9.06 }, [(6.0, 0.0)]).strokes)
+    == "a 11,0 64,0"
 }
 
 test "a dot or a short stroke that wasn't touched is never a crumb" {
@@ -58,20 +60,21 @@ test "a crumb's length can't be negative" {
   ) fails :crumb_length
 }
 
-test "a gesture drops exactly the short pieces of the strokes that it touched" (
+test "a gesture drops exactly the small pieces of the strokes that it touched" (
   seed: Int,
   mode: Mode,
   given: u8?,
 ) {
-  page = scene(seed, is_on_grid: false)
+  steady = scene(seed, is_on_grid: false)
+  page = each(steady, with_pauses(steady, seed))
   tool = Eraser { mode, radius: page.radius, crumb_length: given.map(n => F64(n % 16)) }
   with_crumbs = erase(page.strokes, Eraser { ..tool, crumb_length: 0.0 }, page.path)
   wanted = with_crumbs.strokes.filter(piece => {
     original = page.strokes[piece.id]
     (first, last) = (piece.points()[0], piece.points()[piece.points().size - 1])
-    length = distance_to(original, last.data.position) - distance_to(original, first.data.position)
+    size = size_between(original, first.data.position, last.data.position)
     widest = original.points().map(at => at.width).max() else panic("a stroke has a point")
-    are_same([piece], [original]) or length > (tool.crumb_length else widest / 2.0)
+    are_same([piece], [original]) or size > (tool.crumb_length else widest / 2.0)
   })
 
   expect are_same(erase(page.strokes, tool, page.path).strokes, wanted)

@@ -1,7 +1,7 @@
 // Checks random gestures against a slow model, which measures the ink spot by spot. It shares no
 // geometry with the package.
 import eraser { Eraser, Mode, Point, Rect, erase }
-import ./scenes { Place, Scene, Traced, scene, stretches }
+import ./scenes { Place, Scene, Traced, scene, stretches, with_pauses }
 
 // The model has no opinion of ink that's this close to the eraser's edge.
 const doubt = 1e-4
@@ -223,7 +223,7 @@ test "a run of gestures can be undone and redone" (
 }
 
 // The length of a stroke's line up to a position.
-pub fn distance_to(stroke: Traced, position: F64) -> F64 {
+fn distance_to(stroke: Traced, position: F64) -> F64 {
   var distance = 0.0
   for point in stroke.points() {
     if point.data.position >= position { break }
@@ -232,6 +232,14 @@ pub fn distance_to(stroke: Traced, position: F64) -> F64 {
   }
 
   distance
+}
+
+// The diagonal of the smallest upright rectangle that holds a stroke's line between two positions.
+pub fn size_between(stroke: Traced, a: F64, b: F64) -> F64 {
+  var corners = stroke.points().filter(point => min(a, b) < point.data.position < max(a, b))
+  corners.extend([point_at(stroke, a), point_at(stroke, b)])
+  (xs, ys) = (corners.map(at => at.x).sorted_by(x => x), corners.map(at => at.y).sorted_by(y => y))
+  (xs[xs.size - 1] - xs[0]).hypot(ys[ys.size - 1] - ys[0])
 }
 
 // Lists the positions at which another stroke meets this one, each with its position on the other.
@@ -312,15 +320,18 @@ fn side(a: Point<Place>, b: Point<Place>, point: Point<Place>) -> F64 {
   (b.x - a.x) * (point.y - a.y) - (b.y - a.y) * (point.x - a.x)
 }
 
+fn is_real_loop(stroke: Traced, a: F64, b: F64) -> Bool {
+  widest = greatest_width(stroke)
+  (distance_to(stroke, a) - distance_to(stroke, b)).abs() > 2.0 * widest + 1e-9
+    and size_between(stroke, a, b) > widest
+}
+
 // Lists a stroke's ends and crossings, in order.
 fn stops(stroke: Traced, strokes: [Traced]) -> List<F64> {
-  widest = greatest_width(stroke)
   var found: List<F64> = [0.0, F64(stroke.points().size - 1)]
   for other in strokes {
     for (here, there) in meetings(stroke, other) {
-      is_tiny_loop = other.id == stroke.id
-        and (distance_to(stroke, here) - distance_to(stroke, there)).abs() <= 2.0 * widest + 1e-9
-      if not is_tiny_loop { found.push(here) }
+      if other.id != stroke.id or is_real_loop(stroke, here, there) { found.push(here) }
     }
   }
 
@@ -328,7 +339,14 @@ fn stops(stroke: Traced, strokes: [Traced]) -> List<F64> {
 }
 
 test "a trim takes just the stretches between crossings that a cut would bite into" (seed: Int) {
-  page = scene(seed, is_on_grid: false)
+  expect_trimmed_to_crossings(scene(seed, is_on_grid: false))
+}
+
+test "a trim does the same where pens paused" (seed: Int) {
+  expect_trimmed_to_crossings(with_pauses(scene(seed, is_on_grid: false), seed))
+}
+
+fn expect_trimmed_to_crossings(page: Scene) {
   cut = erase(
     page.strokes,
     Eraser { mode: :cut, radius: page.radius, crumb_length: 0.0 },

@@ -56,3 +56,16 @@ test "a loop that's large enough still has to be long enough" {
   hook = line("a", [(0.0, 0.0), (51.0, 0.0), (51.0, 1.9), (50.2, 1.9)])
   expect erase([hook], trim, [(10.0, 0.0)]).strokes.is_empty()
 }
+
+test "a lone line leaves no dot, wherever and however long its pen paused" (seed: Int) {
+  var rng = random.new(seed), corners = List<(F64, F64)>()
+  for stop in 0..2 + rng.below(4) {
+    pause = tremble(edit rng, 1 + rng.below(100), 0.3 * rng.float())
+    corners.append(pause.map(((x, y)) => (x + 20.0 * F64(stop), y)))
+  }
+
+  if rng.chance(0.5) { corners.reverse() }
+  page = [line("a", corners)]
+  expect erase(page, trim, [(20.0 * rng.float(), 0.0)]).strokes.is_empty()
+  expect erase(page, cut, [(3.5, 0.0), (200.0, 0.0)]).strokes.is_empty()
+}

@@ -65,6 +65,26 @@ fn marker_stroke(edit rng: Rng, id: Int) -> Traced {
   Traced.new(id, points)
 }
 
+// Has the pen pause at some of a scene's points. It trembles within a square that's up to its
+// width.
+pub fn with_pauses(page: Scene, seed: Int) -> Scene {
+  var rng = random.new(seed), strokes = List<Traced>()
+  for stroke in page.strokes.last_items(4) {
+    var points = List<Point<Place>>()
+    for point in stroke.points().first_items(6) {
+      side = point.width * rng.float()
+      for _ in 0..if rng.chance(0.3) { 1 + rng.below(30) } else { 1 } {
+        (x, y) = (point.x + side * rng.float(), point.y + side * rng.float())
+        points.push(Point { ..point, x, y, data: Place { position: F64(points.size) } })
+      }
+    }
+
+    strokes.push(Traced.new(strokes.size, points, stroke.is_locked))
+  }
+
+  Scene { ..page, strokes }
+}
+
 fn number(edit rng: Rng, most: Int, is_on_grid: Bool) -> F64 {
   if is_on_grid { F64(4 * rng.below(most / 4 + 1)) } else { F64(most) * rng.float() }
 }
