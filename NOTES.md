@@ -9,11 +9,6 @@
 - **Should data with private fields have to say how it's compared?** Today it needn't, and a NaN in
   it lets an undo overwrite a later edit to its other fields, against rule 5. Requiring a `Same`
   line would close that, and would stop such callers from compiling until they added one.
-- **What is a crumb?** We chose a leftover piece that's no longer than half of its stroke's greatest
-  width, which works in any units. The caller can give a length instead.
-- **Is a length measured along the line, or by the ground that it covers?** We chose the line. So
-  where a pen trembled on one spot, a trim can stop at a loop that's too small to see, and a leftover
-  that looks like a dot can be too long to be a crumb.
 
 ## Rules that must always hold
 1. A swipe erases everything along its path, however far apart its samples or a stroke's points are.
@@ -42,8 +37,9 @@
   the touch, the stroke is removed up to that end.
 - Other strokes make crossings, whether or not they're locked. A T is a crossing, and a bend that
   only touches, as in a K, isn't.
-- A stroke's own loop is a crossing only if it's longer than twice the stroke's greatest width.
-  Strokes that run along each other don't cross.
+- A stroke's own loop is a crossing only if it's longer than twice the stroke's greatest width, and
+  its size, as README.md defines that, is more than that width.
+- Strokes that run along each other don't cross.
 - A stroke's end, or a dot, rests on a stroke if their inks touch. Trimming then stops at the spot
   nearest to it. If the last points are hidden under a wider one, as when a pen thins as it's
   lifted, that one counts as the end too.

@@ -64,10 +64,13 @@ piece of 7: [(32, 0.5), (64, 1)]
 
 - **A piece is a stroke** with its original's id, in its original's place in the list. It keeps the
   original's points, and only a new end is interpolated.
-- **Crumbs are dropped.** Those are leftover pieces no longer than half of their stroke's greatest
-  width, or than the Eraser's `crumb_length` if you give one.
+- **Crumbs are dropped.** Those are leftover pieces whose size is no more than half of their
+  stroke's greatest width, or than the Eraser's `crumb_length` if you give one. A stretch's *size* is
+  the diagonal of the smallest upright rectangle that holds its center line, so a pen that trembled
+  as it paused leaves no dot.
 - **A crossing** is where center lines cross, or where a stroke's end rests on the ink, as in a T.
-  A bend that only touches, as in a K, isn't one, so a trim runs past it.
+  A bend that only touches, as in a K, isn't one, so a trim runs past it. Nor is a loop whose size is
+  no more than its stroke's greatest width.
 - **Ink** is taken to be straight between points, with round ends, and `width` is the width as it's
   drawn. If you smooth or antialias it, pad the area with `area.grown(margin)`.
 - **An undo or a redo keeps later edits to other strokes,** and accepts strokes that were saved and

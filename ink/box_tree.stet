@@ -1,5 +1,5 @@
 // Finds the rectangles near some place without looking at them all.
-import ./rect { Rect }
+import ./rect { Rect, include }
 
 // The nodes are in depth-first order. `after` is the index of the first that isn't below this one,
 // and only a leaf has an item.
@@ -64,17 +64,43 @@ fn BoxTree.add(edit self, boxes: [Rect], items: [Int]) -> Rect {
 // Returns the indexes of the boxes that pass a test, in order. If the test refuses a rectangle, the
 // boxes inside it are skipped.
 pub fn BoxTree.find(self, is_wanted: fn(Rect) -> Bool) -> List<Int> {
-  var found = List<Int>(), at = 0
+  @find_among((bounds, _, _) => is_wanted(bounds))
+}
+
+// Like `find`, but the test is also given the range of boxes that the rectangle stands for. In a
+// tree that was made `in_order`, those are their indexes.
+pub fn BoxTree.find_among(self, is_wanted: fn(Rect, Int, Int) -> Bool) -> List<Int> {
+  var found = List<Int>(), at = 0, first = 0
   while at < @nodes.size {
     node = @nodes[at]
-    if is_wanted(node.bounds) {
-      if node.item is some(item) { found.push(item) }
+
+    // A subtree with n leaves has 2n - 1 nodes.
+    after = first + (node.after - at + 1) / 2
+    if is_wanted(node.bounds, first, after) {
+      if node.item is some(item) {
+        found.push(item)
+        first = after
+      }
+
       at += 1
     } else {
       at = node.after
+      first = after
     }
   }
 
   found.sort()
   found
+}
+
+// Returns the bounds of a range of the boxes in a tree that was made `in_order`, if it has any.
+pub fn BoxTree.bounds_of(self, start: Int, end: Int) -> Rect? {
+  var bounds: Rect? = none
+  _ = @find_among((box, first, after) => {
+    is_inside = start <= first and after <= end
+    if is_inside { include(edit bounds, box) }
+    not is_inside and start < after and first < end
+  })
+
+  bounds
 }

@@ -68,3 +68,12 @@ test "a search looks at few boxes on a page that's far from the origin" {
     expect found == [index] and looks < 200
   }
 }
+
+test "the bounds of a range of boxes are their union" (seed: Int) {
+  var rng = random.new(seed), wanted: Rect? = none
+  boxes = List.filled_by(rng.below(100), _ => any_box(edit rng))
+  start = rng.below(boxes.size + 1)
+  end = start + rng.below(boxes.size - start + 1)
+  for box in boxes[start..end] { include(edit wanted, box) }
+  expect BoxTree.in_order(boxes).bounds_of(start, end) == wanted
+}

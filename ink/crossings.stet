@@ -116,8 +116,9 @@ fn segment_bounds(shape: Shape, index: Int) -> Rect {
 // Whether a stroke's meeting with itself closes a real loop. Each segment meets its neighbors, and
 // a pen that jitters makes loops too small to see.
 pub fn Meeting.closes_loop(self, shape: Shape) -> Bool {
-  length = shape.length_of(Span { start: @position, end: @other_position }).abs()
-  length > 4.0 * shape.greatest_radius
+  span = Span { start: min(@position, @other_position), end: max(@position, @other_position) }
+  width = 2.0 * shape.greatest_radius
+  shape.length_of(span) > 2.0 * width and not shape.fits_within(span, width)
 }
 
 // Returns how far along ab and along cd the two cross. Segments that are parallel never do.

@@ -19,8 +19,9 @@ pub type Mode =
 pub data Eraser {
   mode: Mode,
   radius: F64,
-  // A leftover piece is dropped if its center line is no longer than this. The default is half of
-  // its stroke's greatest width, and 0 keeps every piece that has any length.
+  // A leftover piece is dropped if its size is no more than this. That's the diagonal of the
+  // smallest upright rectangle that holds its center line. The default is half of its stroke's
+  // greatest width, and 0 keeps every piece that has any length.
   crumb_length: F64? = none,
 }
 
@@ -160,13 +161,13 @@ fn Gesture.erase_from(edit self, index: Int, sweep: Sweep) -> Rect? {
   // A crumb between two touches goes anyway. Joining them saves a trim from searching for crossings
   // at every segment under the eraser, which takes quadratic time on dense ink.
   crumb_length = @eraser.crumb_length_for(stroke.shape)
-  runs = joined(touches, gap => stroke.shape.length_of(gap) <= crumb_length)
+  runs = joined(touches, gap => stroke.shape.fits_within(gap, crumb_length))
 
   before: List<Span> = @remains.get(index) else [stroke.shape.extent()]
   var parts = split(before, runs, (touch, stretch) => @widened(index, touch, stretch))
   if parts.lost.is_empty() { return none }
 
-  parts.drop_where(span => stroke.shape.length_of(span) <= crumb_length)
+  parts.drop_where(span => stroke.shape.fits_within(span, crumb_length))
 
   var area: Rect? = none
   for done, span in parts.lost {

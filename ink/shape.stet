@@ -2,21 +2,22 @@
 //
 // The ink is what a round nib leaves as it moves in a straight line from each point to the next,
 // growing or shrinking evenly on the way.
-import vectors { Vec2 }
+import vectors { Vec2, vec2 }
 import ./box_tree { BoxTree }
 import ./rect { Rect }
 
 // This many segments share a box in a shape's tree.
 const run_length = 8
 
+// This many centers share a box in its other tree. A short stroke has none of those.
+const block_length = 32
+
 pub type Vec = Vec2<F64>
 
 // The ink at one spot on a stroke.
 pub data Disc { center: Vec, radius: F64 }
 
-pub fn Disc.bounds(self) -> Rect {
-  Rect { min_x: @center.x, min_y: @center.y, max_x: @center.x, max_y: @center.y }.grown(@radius)
-}
+pub fn Disc.bounds(self) -> Rect { spot(@center).grown(@radius) }
 
 fn Disc.hides(self, other: Disc) -> Bool {
   @radius > other.radius and (other.center - @center).length() <= @radius - other.radius
@@ -53,6 +54,8 @@ pub type Shape {
   // The length of the center line up to each disc.
   distances: List<F64>,
   runs: BoxTree,
+  // The bounds of each full block of centers, so that a long pause can be measured quickly.
+  blocks: BoxTree,
   pub readonly bounds: Rect,
   pub readonly greatest_radius: F64,
   // The positions of the first and last discs, and of the cap that shows at each of those ends.
@@ -74,11 +77,12 @@ pub fn Shape.new(take discs: List<Disc>) -> Shape {
   }
 
   runs = BoxTree.in_order(run_bounds(discs))
+  blocks = BoxTree.in_order(block_bounds(discs))
   last = discs.size - 1
   first_cap = cap_index(discs, 0, 1, greatest_radius)
   last_cap = cap_index(discs, last, -1, greatest_radius)
   ends = [F64(0), F64(first_cap), F64(last_cap), F64(last)]
-  Shape { discs, distances, runs, bounds, greatest_radius, ends }
+  Shape { discs, distances, runs, blocks, bounds, greatest_radius, ends }
 }
 
 // Steps inward from one end, and returns the index of the disc that shows there. A pen thins as
@@ -103,6 +107,13 @@ fn run_bounds(discs: [Disc]) -> List<Rect> {
   }
 
   boxes
+}
+
+fn block_bounds(discs: [Disc]) -> List<Rect> {
+  List.filled_by(discs.size / block_length, block => {
+    start = block * block_length
+    with_centers(spot(discs[start].center), discs[start..start + block_length])
+  })
 }
 
 // Returns the indexes of the segments whose ink may be in some region, in order. `may_reach` has to
@@ -141,6 +152,35 @@ pub fn Shape.bounds_of(self, span: Span) -> Rect {
   for index in first..after { bounds = bounds.union(@discs[index].bounds()) }
   bounds
 }
+
+// Whether a span's *size* is no more than a limit. That's the diagonal of the smallest upright
+// rectangle that holds its center line, so it doesn't grow as a pen trembles on one spot.
+pub fn Shape.fits_within(self, span: Span, limit: F64) -> Bool {
+  var box = spot(@disc_at(span.start).center).union(spot(@disc_at(span.end).center))
+  if diagonal(box) > limit { return false }
+
+  (first, after) = span.inner_points()
+  (first_block, after_block) = (first.ceil_div(block_length), after / block_length)
+  if first_block < after_block and @blocks.bounds_of(first_block, after_block) is some(middle) {
+    box = with_centers(box.union(middle), @discs[first..first_block * block_length])
+    box = with_centers(box, @discs[after_block * block_length..after])
+  } else if first < after {
+    box = with_centers(box, @discs[first..after])
+  }
+
+  diagonal(box) <= limit
+}
+
+// Makes a box large enough to hold the centers of some discs.
+fn with_centers(box: Rect, discs: [Disc]) -> Rect {
+  var bounds = box
+  for disc in discs { bounds = bounds.union(spot(disc.center)) }
+  bounds
+}
+
+fn spot(at: Vec) -> Rect { Rect { min_x: at.x, min_y: at.y, max_x: at.x, max_y: at.y } }
+
+fn diagonal(box: Rect) -> F64 { vec2(box.max_x - box.min_x, box.max_y - box.min_y).length() }
 
 // Returns the length of a span's center line.
 pub fn Shape.length_of(self, span: Span) -> F64 {
