@@ -112,8 +112,12 @@ took about 1 ms, an average small move 0.01 ms, and a swipe across the page 2 to
 points in one stroke, an average move took 8 ms and a swipe 100 ms in the slowest mode. The times for
 moves include fetching the pieces to draw.
 
-A trim's search for crossings can take quadratic time where many segments overlap. Trimming past
-32,000 points that lie within one pen's width took 2 s, and across 16,000 passes of shading 6 s.
+bench/deadlines.stet checks that two jobs take under 0.1 s. A trim past a pause of 4,000 points took
+about 10 ms, and an undo that brings back 40,000 strokes about 5 ms.
+
+A trim's search for crossings can take quadratic time where many segments overlap, unless they're all
+within a size of one pen's width. Trimming past 32,000 points that trembled as they drifted a few
+widths took 2 s, and across 16,000 passes of shading 6 s.
 
 ## What's proved
 

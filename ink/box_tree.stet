@@ -1,9 +1,10 @@
 // Finds the rectangles near some place without looking at them all.
 import ./rect { Rect, include }
 
-// The nodes are in depth-first order. `after` is the index of the first that isn't below this one,
-// and only a leaf has an item.
-data Node { bounds: Rect, after: Int, item: Int? }
+// The nodes are in depth-first order, and `after` is the index of the first that isn't below this
+// one. `first` and `last` are the indexes of its first and last boxes, which are the same in a
+// leaf.
+data Node { bounds: Rect, after: Int, first: Int, last: Int }
 
 pub type BoxTree { nodes: List<Node> }
 
@@ -53,11 +54,12 @@ fn BoxTree.add(edit self, boxes: [Rect], items: [Int]) -> Rect {
   decreases items.size
 
   at = @nodes.size
-  @nodes.push(Node { bounds: boxes[items[0]], after: at + 1, item: items[0] })
-  if items.size == 1 { return boxes[items[0]] }
+  (first, last) = (items[0], items[items.size - 1])
+  @nodes.push(Node { bounds: boxes[first], after: at + 1, first, last })
+  if items.size == 1 { return boxes[first] }
   left = @add(boxes, items[..items.size / 2])
   bounds = left.union(@add(boxes, items[items.size / 2..]))
-  @nodes[at] = Node { bounds, after: @nodes.size, item: none }
+  @nodes[at] = Node { bounds, after: @nodes.size, first, last }
   bounds
 }
 
@@ -67,25 +69,17 @@ pub fn BoxTree.find(self, is_wanted: fn(Rect) -> Bool) -> List<Int> {
   @find_among((bounds, _, _) => is_wanted(bounds))
 }
 
-// Like `find`, but the test is also given the range of boxes that the rectangle stands for. In a
-// tree that was made `in_order`, those are their indexes.
+// Like `find`, but the test is also given the indexes of the first and last boxes that a rectangle
+// stands for. In a tree that was made `in_order`, the others are those between.
 pub fn BoxTree.find_among(self, is_wanted: fn(Rect, Int, Int) -> Bool) -> List<Int> {
-  var found = List<Int>(), at = 0, first = 0
+  var found = List<Int>(), at = 0
   while at < @nodes.size {
     node = @nodes[at]
-
-    // A subtree with n leaves has 2n - 1 nodes.
-    after = first + (node.after - at + 1) / 2
-    if is_wanted(node.bounds, first, after) {
-      if node.item is some(item) {
-        found.push(item)
-        first = after
-      }
-
+    if is_wanted(node.bounds, node.first, node.last) {
+      if node.first == node.last { found.push(node.first) }
       at += 1
     } else {
       at = node.after
-      first = after
     }
   }
 
@@ -96,10 +90,10 @@ pub fn BoxTree.find_among(self, is_wanted: fn(Rect, Int, Int) -> Bool) -> List<I
 // Returns the bounds of a range of the boxes in a tree that was made `in_order`, if it has any.
 pub fn BoxTree.bounds_of(self, start: Int, end: Int) -> Rect? {
   var bounds: Rect? = none
-  _ = @find_among((box, first, after) => {
-    is_inside = start <= first and after <= end
+  _ = @find_among((box, first, last) => {
+    is_inside = start <= first and last < end
     if is_inside { include(edit bounds, box) }
-    not is_inside and start < after and first < end
+    not is_inside and start <= last and first < end
   })
 
   bounds

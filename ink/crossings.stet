@@ -30,22 +30,39 @@ pub fn trimmed(touch: Span, stretch: Span, crossings_on: fn(Int) -> List<F64>) -
   gone
 }
 
+// Returns the positions at which another stroke crosses one segment of this one.
+pub fn crossings_with(shape: Shape, index: Int, other: Shape) -> List<F64> {
+  meetings(shape, index, other, _ => true).map(meeting => meeting.position)
+}
+
+// Returns the positions at which a stroke's own loops cross one of its segments.
+pub fn loops_on(shape: Shape, index: Int) -> List<F64> {
+  // Where a pen trembled, each segment meets many of the others, and to list those meetings would
+  // take quadratic time. So skip any stretch that's too small to close a loop with this segment.
+  segment = Span { start: F64(index), end: F64(index + 1) }
+  meetings(shape, index, shape, stretch => outgrows_pen(shape, stretch.union(segment)))
+    .filter(meeting => meeting.closes_loop(shape))
+    .map(meeting => meeting.position)
+}
+
 // A place where two strokes meet, as a position on each.
-pub data Meeting { position: F64, other_position: F64 }
+data Meeting { position: F64, other_position: F64 }
 
 // Returns the places where another stroke meets one segment of this one: where their center lines
-// cross, and where one of the other's ends rests on it.
-pub fn meetings(shape: Shape, index: Int, other: Shape) -> List<Meeting> {
+// cross, and where one of the other's ends rests on it. It may skip any stretch of the other that
+// isn't wanted.
+fn meetings(shape: Shape, index: Int, other: Shape, is_wanted: fn(Span) -> Bool) -> List<Meeting> {
   (first, second) = shape.segment(index)
   near = segment_bounds(shape, index)
   var found = List<Meeting>()
-  for other_index in other.segments_near(box => box.overlaps(near)) {
+  for other_index in other.segments_where((box, span) => box.overlaps(near) and is_wanted(span)) {
     (third, fourth) = other.segment(other_index)
     (t, u) = intersection(first.center, second.center, third.center, fourth.center) else continue
     found.push(Meeting { position: F64(index) + t, other_position: F64(other_index) + u })
   }
 
   for other_position in other.ends {
+    if not is_wanted(Span { start: other_position, end: other_position }) { continue }
     t = resting_place(shape, index, other.disc_at(other_position)) else continue
     found.push(Meeting { position: F64(index) + t, other_position })
   }
@@ -115,10 +132,14 @@ fn segment_bounds(shape: Shape, index: Int) -> Rect {
 
 // Whether a stroke's meeting with itself closes a real loop. Each segment meets its neighbors, and
 // a pen that jitters makes loops too small to see.
-pub fn Meeting.closes_loop(self, shape: Shape) -> Bool {
+fn Meeting.closes_loop(self, shape: Shape) -> Bool {
   span = Span { start: min(@position, @other_position), end: max(@position, @other_position) }
-  width = 2.0 * shape.greatest_radius
-  shape.length_of(span) > 2.0 * width and not shape.fits_within(span, width)
+  shape.length_of(span) > 4.0 * shape.greatest_radius and outgrows_pen(shape, span)
+}
+
+// Whether a span's size is more than its stroke's greatest width.
+fn outgrows_pen(shape: Shape, span: Span) -> Bool {
+  not shape.fits_within(span, 2.0 * shape.greatest_radius)
 }
 
 // Returns how far along ab and along cd the two cross. Segments that are parallel never do.

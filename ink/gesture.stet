@@ -2,7 +2,7 @@
 import vectors { vec2 }
 import ./box_tree { BoxTree }
 import ./change { Change, Replacement, all_match, size_after, size_before }
-import ./crossings { meeting_area, meetings, trimmed }
+import ./crossings { crossings_with, loops_on, meeting_area, trimmed }
 import ./rect { Rect, holds, include }
 import ./shape { Shape, Span, Vec }
 import ./spans { has_ink, joined, split }
@@ -206,8 +206,10 @@ fn Gesture.crossings_on(self, index: Int, segment: Int) -> List<F64> {
   near = meeting_area(shape, segment)
   var positions = List<F64>()
   for other in @tree.find(box => box.overlaps(near)) {
-    for meeting in meetings(shape, segment, @originals[other].shape) {
-      if other != index or meeting.closes_loop(shape) { positions.push(meeting.position) }
+    if other == index {
+      positions.append(loops_on(shape, segment))
+    } else {
+      positions.append(crossings_with(shape, segment, @originals[other].shape))
     }
   }
 

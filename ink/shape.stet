@@ -34,6 +34,11 @@ pub data Span { start: F64, end: F64 }
 
 pub spec fn Span.has(self, position: F64) -> Bool { @start <= position < @end }
 
+// Returns the shortest span that holds both.
+pub fn Span.union(self, other: Span) -> Span {
+  Span { start: min(@start, other.start), end: max(@end, other.end) }
+}
+
 // Splits a position into the index of a point, and the fraction of the way from it to the next.
 pub fn locate(position: F64) -> (Int, F64) {
   whole = position.floor()
@@ -121,8 +126,21 @@ fn block_bounds(discs: [Disc]) -> List<Rect> {
 pub fn Shape.segments_near(self, may_reach: fn(Rect) -> Bool) -> List<Int> {
   claim every index in result { index < @segment_count() }
 
+  @segments_where((box, _) => may_reach(box))
+}
+
+// Like `segments_near`, but the test is also given the stretch whose ink the rectangle holds. If it
+// refuses one, all the segments there are skipped.
+pub fn Shape.segments_where(self, is_wanted: fn(Rect, Span) -> Bool) -> List<Int> {
+  claim every index in result { index < @segment_count() }
+
+  runs = @runs.find_among((box, first, last) => {
+    (start, end) = (F64(first) * F64(run_length), (F64(last) + 1.0) * F64(run_length))
+    is_wanted(box, Span { start, end: min(end, @extent().end) })
+  })
+
   var indexes = List<Int>()
-  for run in @runs.find(may_reach) {
+  for run in runs {
     start = run * run_length
     for index in start..min(start + run_length, @segment_count()) { indexes.push(index) }
   }
@@ -171,10 +189,17 @@ pub fn Shape.fits_within(self, span: Span, limit: F64) -> Bool {
   diagonal(box) <= limit
 }
 
-// Makes a box large enough to hold the centers of some discs.
+// Makes a box large enough to hold the centers of some discs. `union` takes much longer, since it
+// has to allow for a NaN.
 fn with_centers(box: Rect, discs: [Disc]) -> Rect {
   var bounds = box
-  for disc in discs { bounds = bounds.union(spot(disc.center)) }
+  for disc in discs {
+    if disc.center.x < bounds.min_x { bounds.min_x = disc.center.x }
+    if disc.center.y < bounds.min_y { bounds.min_y = disc.center.y }
+    if disc.center.x > bounds.max_x { bounds.max_x = disc.center.x }
+    if disc.center.y > bounds.max_y { bounds.max_y = disc.center.y }
+  }
+
   bounds
 }
 

@@ -1,0 +1,5 @@
+#!/bin/sh
+# Runs the timed jobs in an optimized build.
+set -e
+stet build bench/deadlines.stet -o tmp/deadlines
+tmp/deadlines
