@@ -1,0 +1,40 @@
+#!/bin/sh
+# Point data that an undo can't see into mustn't compile until it says how it's compared.
+set -e
+mkdir -p tmp/hidden_data
+program=tmp/hidden_data/main.stet
+
+# Checks a program whose point data is the type Reading, which these declarations give.
+check() {
+  cat > $program <<END
+import eraser
+import eraser { PointData }
+
+$1
+
+Reading is PointData {
+  fn blend(self, _next: Reading, _t: F64) -> Reading { self }
+}
+
+fn main() {
+  page = List<eraser.Stroke<Int, Reading>>()
+  Console.print("{eraser.erase(page, eraser.Eraser { mode: :cut, radius: 2.0 }, []).strokes.size}")
+}
+END
+  stet check $program > tmp/hidden_data/output 2>&1
+}
+
+# The same program has to compile once the named type has its line, so nothing else is wrong with it.
+needs_line() {
+  if check "$2"; then
+    echo "This compiled with no line for $1: $2"
+    exit 1
+  fi
+
+  check "$2
+$1 is eraser.Same { may read }" || { cat tmp/hidden_data/output; exit 1; }
+}
+
+needs_line Reading 'type Reading { tilt: F64, ms: Int }'
+needs_line Hidden 'type Hidden { tilt: F64, ms: Int }
+data Reading { hidden: Hidden }'
