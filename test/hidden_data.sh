@@ -38,3 +38,25 @@ $1 is eraser.Same { may read }" || { cat tmp/hidden_data/output; exit 1; }
 needs_line Reading 'type Reading { tilt: F64, ms: Int }'
 needs_line Hidden 'type Hidden { tilt: F64, ms: Int }
 data Reading { hidden: Hidden }'
+
+# It makes no difference what the private fields hold, or whether there are public ones too.
+needs_line Reading 'type Reading { ms: Int }'
+needs_line Reading 'type Reading { pub tilt: F64, ms: Int }'
+needs_line Hidden 'type Hidden { tilt: F64, ms: Int }
+type Reading = missing | known(Hidden)'
+
+# Nor does it matter what holds them.
+for holder in 'Hidden?' '(Int, Hidden)' 'List<Hidden>' '[Hidden; 2]' 'Deque<Hidden>' \
+  'Map<Int, Hidden>' 'Box<Hidden>' 'Frozen<Hidden>' 'Renamed' 'List<Map<Text, Hidden?>>'
+do
+  needs_line Hidden "type Hidden { tilt: F64, ms: Int }
+type Renamed = distinct Hidden
+data Reading { value: $holder }"
+done
+
+# A line that neither lends the fields nor compares them doesn't say how.
+if check 'type Reading { tilt: F64, ms: Int }
+Reading is eraser.Same'; then
+  echo "This compiled with an empty line for Reading"
+  exit 1
+fi

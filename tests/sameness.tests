@@ -1,5 +1,8 @@
 // Point data that holds a NaN isn't equal to itself, and still has to be told from other data.
 import eraser { Eraser, Point, PointData, Same, StaleChange, Stroke, erase }
+import half { BF16, F16 }
+import sorted { SortedMap, SortedSet }
+import time
 
 type Grip = loose | firm(F64, Int)
 
@@ -140,6 +143,12 @@ fn by_position(values: List<F64>) -> Map<Int, F64> {
   Map.of_pairs(List.filled_by(values.size, index => (index, values[index])))
 }
 
+fn sorted_by_position(values: List<F64>) -> SortedMap<Int, F64> {
+  var map = SortedMap<Int, F64>.new()
+  for index, value in values { _ = map.put(index, value) }
+  map
+}
+
 test "an undo is refused just if a reading was edited, whatever holds it" (
   first: List<u8>,
   second: List<u8>,
@@ -153,6 +162,7 @@ test "an undo is refused just if a reading was edited, whatever holds it" (
   expect_told_apart(a, b, values => Frozen.of(values))
   expect_told_apart(a, b, values => Deque.of(values))
   expect_told_apart(a, b, values => by_position(values))
+  expect_told_apart(a, b, values => sorted_by_position(values))
   expect_told_apart(a, b, values => Map.of_pairs([(values.size, Deque.of(values))]))
 }
 
@@ -164,4 +174,58 @@ test "a Map's keys matter to an undo, and their order doesn't" {
   renamed = Tagged { ..data, tag: Map<Text, F64>.of_pairs([twist, ("age", 1.0)]) }
   expect undo_after_edit(data, reordered) succeeds
   expect undo_after_edit(data, renamed) fails StaleChange {}
+}
+
+// Expects an undo to tell two values of one type apart.
+fn expect_compared<T: Same + Copy + Owned>(value: T, other: T) {
+  data = Tagged { tilt: F64.nan(), tag: value }
+  expect undo_after_edit(data, data) succeeds
+  expect undo_after_edit(data, Tagged { ..data, tag: other }) fails StaleChange {}
+}
+
+type Percent = Int where 0 <= it <= 100
+type Degrees = distinct F64
+type Price = Decimal(2)
+type Label = distinct Text
+type Palette { colors: List<Text> }
+type ColorId = index of Palette.colors
+type Open { pub tilt: F64, pub readonly ms: Int }
+
+test "numbers need no line to say how they're compared" {
+  expect_compared(u8(1), u8(2))
+  expect_compared(u16(1), u16(2))
+  expect_compared(u32(1), u32(2))
+  expect_compared(u64(1), u64(2))
+  expect_compared(i8(1), i8(2))
+  expect_compared(i16(1), i16(2))
+  expect_compared(i32(1), i32(2))
+  expect_compared(Int(1), Int(2))
+  expect_compared(i128(1), i128(2))
+  expect_compared(F32.nan(), F32(2.0))
+  expect_compared(F64.nan(), F64(2.0))
+  expect_compared(F16.from_f64(F64.nan()), F16.from_f64(2.0))
+  expect_compared(BF16.from_f64(F64.nan()), BF16.from_f64(2.0))
+  expect_compared<Percent>(1, 2)
+  expect_compared(Degrees(F64.nan()), Degrees(2.0))
+  expect_compared(Price(1), Price(2))
+  expect_compared(ColorId(1), ColorId(2))
+}
+
+test "texts, times, Sets and records with public fields need no line either" {
+  expect_compared<Text>("nib", "tip")
+  expect_compared(Label("nib"), Label("tip"))
+  expect_compared<Char>('a', 'b')
+  expect_compared((true, ()), (false, ()))
+  expect_compared(1s, 2s)
+  expect_compared(Moment.epoch(), Moment.epoch() + 1us)
+  now = Clock.monotonic()
+  expect_compared(now, now + 1us)
+  expect_compared(time.Timestamp.from_nanos(1), time.Timestamp.from_nanos(2))
+  expect_compared(
+    time.Date { year: 2027, month: 1, day: 8 },
+    time.Date { year: 2027, month: 1, day: 9 },
+  )
+  expect_compared(Set.of([1, 2]), Set.of([1, 3]))
+  expect_compared(SortedSet.of([1, 2]), SortedSet.of([1, 3]))
+  expect_compared(Open { tilt: F64.nan(), ms: 1 }, Open { tilt: F64.nan(), ms: 2 })
 }
