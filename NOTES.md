@@ -6,9 +6,6 @@
   is now between the third and fourth pieces, so its neighbors still have the right id, and the
   ticket's two checks pass. But the piece wouldn't be between its old neighbors, so we refuse that
   too. It only applies where a neighbor shares an id with a stroke that the gesture changed.
-- **Should data with private fields have to say how it's compared?** Today it needn't, and a NaN in
-  it lets an undo overwrite a later edit to its other fields, against rule 5. Requiring a `Same`
-  line would close that, and would stop such callers from compiling until they added one.
 
 ## Rules that must always hold
 1. A swipe erases everything along its path, however far apart its samples or a stroke's points are.

@@ -96,10 +96,24 @@ Timing is PointData {
 }
 ```
 
-An undo compares your data field by field, and takes a NaN to be the same as a NaN. It can't see
-inside a record with private fields, so two of those that both hold a NaN count as the same. To let
-it see, import `Same` and write `Timing is Same { may read }`, or give that trait's one method,
-`is_same(self, other: Self) -> Bool`. If your data is generic, its type parameters need `Same` too.
+An undo compares your data part by part, and takes a NaN to be the same as a NaN. That needs nothing
+more for numbers, texts, times, variants and records with public fields, or for optionals, tuples,
+arrays, Lists, Deques, Maps, Sets, their sorted forms, Boxes and Frozens of those. A record with
+private fields has to say how it's compared, even if it's only a part of your data, or your program
+doesn't compile. Only a key of a Map or a Set needn't, since it can't hold a NaN.
+
+```stet
+import ink/eraser { Same }
+
+type Reading { tilt: F64, ms: Int }
+
+// This lets an undo compare the private fields.
+pub Reading is Same { may read }
+```
+
+Or give the trait's one method, `is_same(self, other: Self) -> Bool`, in those braces. For such a type
+from another package, declare a `distinct` type over it, and give that the method. If your data is
+generic, its type parameters need `Same` too.
 
 demo/main.stet draws one swipe in each mode:
 
@@ -160,4 +174,5 @@ widths took 2 s, and across 16,000 passes of shading 6 s.
 
 Those have examples, and are compared on random pages with a slow model that shares no geometry with
 the package (tests/model.tests, tests/redraw.tests and tests/crumbs.tests). The comparison of other
-kinds of point data, such as lists, maps and variants, is only tested too.
+kinds of point data, such as lists, maps and variants, is only tested too. test/hidden_data.sh checks
+that data with private fields doesn't compile without its line.

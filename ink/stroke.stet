@@ -1,7 +1,7 @@
 // Strokes and their points, as callers supply them.
 import vectors { vec2 }
 import ./rect { Rect }
-import ./same { Same, is_same_whole }
+import ./same { Same, is_same_float }
 import ./shape { Disc, Shape, Span, locate }
 
 // No coordinate, width or radius may be larger than this. Further out, an F64 is too coarse to
@@ -131,10 +131,10 @@ fn Point.is_same_as(self, other: Point<Data>) -> Bool {
   // This is about the whole point, so it also covers a field that's added later.
   claim if self == self { result == (self == other) }
 
-  is_same_whole(@x, other.x)
-    and is_same_whole(@y, other.y)
-    and is_same_whole(@width, other.width)
-    and is_same_whole(@pressure, other.pressure)
+  is_same_float(@x, other.x)
+    and is_same_float(@y, other.y)
+    and is_same_float(@width, other.width)
+    and is_same_float(@pressure, other.pressure)
     and @data.is_same(other.data)
 }
 
@@ -168,7 +168,7 @@ pub spec fn Point.is_like(self, other: Point<Data>) -> Bool {
     and @data.is_same(other.data)
 }
 
-spec fn is_like<T: Equal>(a: T, b: T) -> Bool {
+spec fn is_like(a: F64, b: F64) -> Bool {
   if a == a { a == b } else { b != b }
 }
 

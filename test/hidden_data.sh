@@ -1,14 +1,20 @@
 #!/bin/sh
 # Point data that an undo can't see into mustn't compile until it says how it's compared.
 set -e
-mkdir -p tmp/hidden_data
-program=tmp/hidden_data/main.stet
+
+# The programs are in a project of their own, as a caller's are.
+package=$PWD
+caller=$(mktemp -d)
+trap 'rm -rf "$caller"' EXIT
+cd "$caller"
+stet new . tool empty > /dev/null 2>&1
+stet add "$package" ink/eraser > /dev/null 2>&1
 
 # Checks a program whose point data is the type Reading, which these declarations give.
 check() {
-  cat > $program <<END
-import eraser
-import eraser { PointData }
+  cat > src/main.stet <<END
+import ink/eraser
+import ink/eraser { PointData }
 
 $1
 
@@ -21,7 +27,7 @@ fn main() {
   Console.print("{eraser.erase(page, eraser.Eraser { mode: :cut, radius: 2.0 }, []).strokes.size}")
 }
 END
-  stet check $program > tmp/hidden_data/output 2>&1
+  stet check > output 2>&1
 }
 
 # The same program has to compile once the named type has its line, so nothing else is wrong with it.
@@ -32,7 +38,7 @@ needs_line() {
   fi
 
   check "$2
-$1 is eraser.Same { may read }" || { cat tmp/hidden_data/output; exit 1; }
+$1 is eraser.Same { may read }" || { cat output; exit 1; }
 }
 
 needs_line Reading 'type Reading { tilt: F64, ms: Int }'

@@ -72,20 +72,6 @@ test "generic data is compared by its fields too" {
   expect undo_after_edit(data, Tagged { ..data, tag: 2 }) fails StaleChange {}
 }
 
-type Private { tilt: F64, ms: Int }
-
-Private is PointData {
-  fn blend(self, _next: Private, _t: F64) -> Private { self }
-}
-
-test "data with private fields is compared as a whole" {
-  (plain, unknown) = (Private { tilt: 1.0, ms: 1 }, Private { tilt: F64.nan(), ms: 1 })
-  expect undo_after_edit(unknown, unknown) succeeds
-  expect undo_after_edit(plain, plain) succeeds
-  expect undo_after_edit(plain, unknown) fails StaleChange {}
-  expect undo_after_edit(plain, Private { ..plain, ms: 2 }) fails StaleChange {}
-}
-
 type Lent { tilt: F64, ms: Int }
 
 Lent is PointData {
@@ -98,6 +84,12 @@ test "data can lend its private fields to be compared" {
   data = Lent { tilt: F64.nan(), ms: 1 }
   expect undo_after_edit(data, data) succeeds
   expect undo_after_edit(data, Lent { ..data, ms: 2 }) fails StaleChange {}
+
+  plain = Lent { tilt: 1.0, ms: 1 }
+  expect undo_after_edit(plain, plain) succeeds
+  expect undo_after_edit(plain, data) fails StaleChange {}
+  expect undo_after_edit(plain, Lent { ..plain, ms: 2 }) fails StaleChange {}
+  expect_compared(data, Lent { ..data, ms: 2 })
 }
 
 type Careful { tilt: F64, ms: Int }
@@ -186,6 +178,7 @@ fn expect_compared<T: Same + Copy + Owned>(value: T, other: T) {
 type Percent = Int where 0 <= it <= 100
 type Degrees = distinct F64
 type Price = Decimal(2)
+type Name = Text where it.size > 0
 type Label = distinct Text
 type Palette { colors: List<Text> }
 type ColorId = index of Palette.colors
@@ -214,9 +207,12 @@ test "numbers need no line to say how they're compared" {
 test "texts, times, Sets and records with public fields need no line either" {
   expect_compared<Text>("nib", "tip")
   expect_compared(Label("nib"), Label("tip"))
+  expect_compared<Name>("nib", "tip")
   expect_compared<Char>('a', 'b')
   expect_compared((true, ()), (false, ()))
   expect_compared(1s, 2s)
+  expect_compared<time.Milliseconds>(1s, 2s)
+  expect_compared(time.UnixSeconds(1), time.UnixSeconds(2))
   expect_compared(Moment.epoch(), Moment.epoch() + 1us)
   now = Clock.monotonic()
   expect_compared(now, now + 1us)
