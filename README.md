@@ -79,7 +79,8 @@ piece of 7: [(32, 0.5), (64, 1)]
   - The strokes that share an id with one that it removes or brings back aren't just those that it
     expects, unedited and in order.
   - It would bring back a stroke that left no pieces, and a neighbor of that place has another id
-    than the gesture left there. A neighbor that's one of the strokes above has to be the same one.
+    than the gesture left there. A neighbor that shares an id with a stroke that the gesture
+    changed also has to be the same piece.
 - **Coordinates, widths and the radius** can't be over 1e12 in size, since an F64 is too coarse there
   to place a cut well. A NaN in any of those is refused too. Keep the radius over 1e-13 of your
   largest coordinate, or the eraser can miss a stroke of width 0.
@@ -129,8 +130,8 @@ moves include fetching the pieces to draw.
 bench/deadlines.stet checks that two jobs take under 0.1 s. A trim past a pause of 4,000 points took
 about 10 ms, and an undo that brings back 40,000 strokes about 5 ms.
 
-A trim's search for crossings can take quadratic time where many segments overlap, unless they're all
-within a size of one pen's width. Trimming past 32,000 points that trembled as they drifted a few
+A trim's search for crossings can take quadratic time where many segments overlap, except in a pause
+whose size is within the pen's width. Trimming past 32,000 points that trembled as they drifted a few
 widths took 2 s, and across 16,000 passes of shading 6 s.
 
 ## What's proved
@@ -170,9 +171,10 @@ widths took 2 s, and across 16,000 passes of shading 6 s.
 - That all the touched ink goes, and that a touched stroke loses no more than its mode takes.
 - Where cuts and crossings fall, a new end's exact numbers, and which pieces are crumbs.
 - That a stroke's pieces are in order along it, and don't overlap.
+- That a redo doubles no ink, and that no order of undos and redos does.
 - That an area is no larger than it has to be, and what `strokes_in` returns for one.
 
 Those have examples, and are compared on random pages with a slow model that shares no geometry with
-the package (tests/model.tests, tests/redraw.tests and tests/crumbs.tests). The comparison of other
-kinds of point data, such as lists, maps and variants, is only tested too. test/hidden_data.sh checks
-that data with private fields doesn't compile without its line.
+the package (model, redraw, crumbs and history, in tests/). The comparison of other kinds of point
+data, such as lists, maps and variants, is only tested too. test/hidden_data.sh checks that data with
+private fields doesn't compile without its line.
