@@ -40,7 +40,8 @@ pub fn loops_on(shape: Shape, index: Int) -> List<F64> {
   // Where a pen trembled, each segment meets many of the others, and to list those meetings would
   // take quadratic time. So skip any stretch that's too small to close a loop with this segment.
   segment = Span { start: F64(index), end: F64(index + 1) }
-  meetings(shape, index, shape, stretch => outgrows_pen(shape, stretch.union(segment)))
+  is_large = outgrows_pen(shape, segment)
+  meetings(shape, index, shape, stretch => is_large or outgrows_pen(shape, stretch.union(segment)))
     .filter(meeting => meeting.closes_loop(shape))
     .map(meeting => meeting.position)
 }
