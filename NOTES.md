@@ -1,11 +1,7 @@
 # Notes
 
 ## Open questions about the spec
-- **Is it right to refuse an undo that would put a piece between other pieces of its stroke?** Cut a
-  stroke in four, erase the second piece, delete a stroke below them and draw one on top. The place
-  is now between the third and fourth pieces, so its neighbors still have the right id, and the
-  ticket's two checks pass. But the piece wouldn't be between its old neighbors, so we refuse that
-  too. It only applies where a neighbor shares an id with a stroke that the gesture changed.
+None.
 
 ## Rules that must always hold
 1. A swipe erases everything along its path, however far apart its samples or a stroke's points are.
@@ -15,8 +11,16 @@
    the pressure and data that the stroke had there.
 5. One undo brings back exactly what I had before the gesture. An undo or a redo never doubles ink or
    overwrites later work, and one that's made in turn is always accepted.
-6. A stroke that's brought back goes in its pieces' place, or between its old neighbors.
+6. A stroke that's brought back goes in its pieces' place, or between its old neighbors. For a fit,
+   that means the first place that applies in README.md's list.
 7. Nothing changes outside the area that I'm told to redraw.
+8. A fit alters nothing, never fails, and never doubles ink or overwrites later work. Each id is
+   either changed wholly, or left alone and reported, and every other stroke stays exactly as it is,
+   in order.
+9. A page always accepts the change that was fitted to it, and undoing that gives the page back
+   exactly.
+10. If others have only drawn new strokes on top, my fitted undo brings back all that I erased, where
+    it was.
 
 ## Other rules
 - Touching goes by the ink, and not by the line through its points. A graze of a thick stroke's edge
@@ -42,4 +46,11 @@
   lifted, that one counts as the end too.
 - A change doesn't grow with the unrelated strokes on the page. It knows an unrelated neighbor only
   by its id, so it can't tell two pieces of such a stroke apart.
+- A plain undo is refused if it would put a piece between other pieces of its stroke than before,
+  though those have the right id. Cut a stroke in four, erase the second piece, delete a stroke below
+  them and draw one on top: the place is now between the third and fourth. This only applies where a
+  neighbor shares an id with a stroke that the gesture changed.
 - A redo brings nothing back, so it doesn't check any neighbors.
+- For a fit, a *place* is a gap in the page as it is now. So "just above" one stroke and "just below"
+  the next are the same place, and the strokes that come back there keep their old order.
+- A fit reports an id where the change first lists it, whichever of its strokes is the cause.
