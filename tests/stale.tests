@@ -1,22 +1,7 @@
 // Undoes and redoes a change out of turn, or after other edits to the page.
-import eraser { Change, Eraser, NoData, StaleChange, erase }
-import ./drawing { Line, described, line }
-
-const whole = Eraser { mode: :whole, radius: 2.0 }
-const cut = Eraser { mode: :cut, radius: 2.0 }
-
-fn part_of_bar(n: Int, from: F64, to: F64) -> Line {
-  line("{n}", [(from, 20.0 * F64(n)), (to, 20.0 * F64(n))])
-}
-
-fn bars(numbers: [Int]) -> List<Line> { numbers.map(n => part_of_bar(n, 0.0, 100.0)) }
-
-// Taps bar n, and returns the change that this made to the page.
-fn tap(edit page: List<Line>, tool: Eraser, n: Int, x: F64 = 50.0) -> Change<Text, NoData> {
-  change = erase(page, tool, [(x, 20.0 * F64(n))]).change
-  change.apply(edit page)
-  change
-}
+import eraser { Change, NoData, StaleChange }
+import ./bars { bars, cut, part_of_bar, tap, whole }
+import ./drawing { Line, described }
 
 fn expect_refused(change: Change<Text, NoData>, page: [Line]) {
   var strokes = copy page
