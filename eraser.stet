@@ -31,6 +31,10 @@ pub type Landmarks<Id: Key + Copy + Owned, Data: PointData> = change.Landmarks<I
 pub type Gap<Id: Key + Copy + Owned> = change.Gap<Id>
 pub type StaleChange = change.StaleChange
 
+pub type Fit<Id: Key + Copy + Owned, Data: PointData> = change.Fit<Id, Data>
+pub type Skipped<Id: Key + Copy + Owned> = change.Skipped<Id>
+pub type SkipReason = change.SkipReason
+
 // Makes a whole gesture, along a path of (x, y) positions.
 pub fn erase<Id: Key + Copy + Owned, Data: PointData>(
   take strokes: List<Stroke<Id, Data>>,

@@ -1,4 +1,6 @@
 // What one gesture did to a list of strokes, in a form that can be undone and done again.
+part fit
+
 import ./rect { Rect }
 import ./stroke { PointData, Stroke }
 
