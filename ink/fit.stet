@@ -37,6 +37,32 @@ type Places<Id: Key + Copy + Owned> = Map<Id, List<Int>>
 // Returns as much of this change as can still be made on a page, and the ids that it had to skip.
 // To fit an undo, fit the change's reverse.
 pub fn Change.fit_to(self, page: [Stroke<Id, Data>]) -> Fit<Id, Data> {
+  splices = @splices_under_new_strokes(page) else return @fit_by_id(page)
+  Fit { change: spliced(page, splices, @redraw), skipped: [] }
+}
+
+// Returns just what this change does, if a page would accept it but for new strokes at its top.
+fn Change.splices_under_new_strokes(self, page: [Stroke<Id, Data>]) -> List<Splice<Id, Data>>? {
+  var splices = List<Splice<Id, Data>>(), at = 0
+  for replacement in @replacements {
+    start = at + replacement.kept_before
+    at = start + replacement.removed.size
+    if at > page.size { return none }
+    splices.push(Splice { start, end: at, added: replacement.added })
+  }
+
+  size = at + @kept_after
+  if size > page.size { return none }
+  top_ids = Set.of(page[size..].map(stroke => stroke.id))
+  if ids_in(@replacements).any(id => top_ids.has(id)) { return none }
+  if page[..size].any(stroke => top_ids.has(stroke.id)) { return none }
+
+  var beneath = copy page[..size]
+  @apply(edit beneath) catch _ { return none }
+  splices
+}
+
+fn Change.fit_by_id(self, page: [Stroke<Id, Data>]) -> Fit<Id, Data> {
   ids = ids_in(@replacements)
   var reasons = Map<Id, SkipReason>(), placed = List<(Id, Splice<Id, Data>)>()
   places = places_in(page)

@@ -99,6 +99,27 @@ test "a piece comes back beside the very piece that was its neighbor" {
   expect_fit(undo_of_erasing([a, b], 2, x: 10.0), [bar(9), b], [bar(9), a, b])
 }
 
+test "under new strokes, a stroke comes back between two pieces of another" {
+  (a, b, _, _) = four_pieces()
+  undo = undo_of_erasing([a, bar(3), b], 3)
+  expect_fit(undo, [a, b], [a, bar(3), b])
+  expect_fit(undo, [a, b, bar(9)], [a, bar(3), b, bar(9)])
+  expect_fit(undo, [a, b] + page_of([9, 8, 9]), [a, bar(3), b] + page_of([9, 8, 9]))
+  expect_fit(undo, [bar(9), a, b], [bar(9), a, b], skips: "3 reordered")
+}
+
+test "a stroke on top isn't new if the change or a stroke beneath has its id" {
+  (a, b, c, _) = four_pieces()
+  undo = undo_of_erasing([a, bar(3), b], 3)
+  expect_fit(undo, [a, b, bar(9), bar(3)], [a, b, bar(9), bar(3)], skips: "3 edited")
+  expect_fit(undo, [a, b, bar(9), c], [a, b, bar(9), c], skips: "3 reordered")
+}
+
+test "a change that does nothing fits any page" {
+  page = bars(each([], [1], [1, 2], [2, 1, 9]))
+  expect_fit(undo_of_erasing(bars([1, 2]), 7), page, page)
+}
+
 test "an id is skipped wholly if one of its strokes has no place" {
   (a, b, _, _) = four_pieces()
   path = [(10.0, 40.0), (35.0, 40.0), (35.0, 60.0)]
