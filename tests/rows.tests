@@ -2,7 +2,7 @@
 // from the others that have its id.
 import eraser { Eraser, Erasure, Mode, NoData, Point, erase }
 import random { Rng }
-import ./drawing { Line, described, line }
+import ./drawing { Line, line }
 
 pub fn bar(id: Int, row: Int) -> Line {
   line("{id}", [(0.0, 20.0 * F64(row)), (100.0, 20.0 * F64(row))])
@@ -29,7 +29,8 @@ pub fn gesture(edit rng: Rng, page: [Line]) -> Erasure<Text, NoData> {
 }
 
 pub fn are_same(a: [Line], b: [Line]) -> Bool {
-  described(a) == described(b) and a.map(at => at.is_locked) == b.map(at => at.is_locked)
+  a.map(at => (at.id, at.is_locked, copy at.points()))
+    == b.map(at => (at.id, at.is_locked, copy at.points()))
 }
 
 type Edit = reload | lock | shift | swap | restack | replace | restore | delete
