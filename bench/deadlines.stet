@@ -1,4 +1,4 @@
-// Times the jobs that have to take under 0.1 s in an optimized build, and fails if one doesn't.
+// Times the jobs that have a deadline in an optimized build, and fails if one misses it.
 import eraser { Eraser, NoData, Point, Stroke, erase }
 import random
 
@@ -34,15 +34,42 @@ fn undo_of_many_strokes() -> Duration {
   taken
 }
 
+// Every second stroke is a row lower, where one swipe takes them all.
+fn dash(id: Int) -> Line {
+  y = if id % 2 == 1 { 0.0 } else { 50.0 }
+  Line.new(id, [point(F64(id), y), point(F64(id), y + 5.0)])
+}
+
+fn fitted_undo_of_many_strokes() -> Duration {
+  page = List.filled_by(80_000, id => dash(id))
+  erasure = erase(page, Eraser { mode: :whole, radius: 2.0 }, [(0.0, 0.0), (80_000.0, 0.0)])
+  if erasure.strokes.size != 40_000 { panic("the swipe didn't take every second stroke") }
+  var strokes = [dash(-1)] + erasure.strokes + [dash(80_000)]
+
+  began = Clock.monotonic()
+  fit = erasure.change.reversed().fit_to(strokes)
+  fit.change.apply(edit strokes)
+  taken = Clock.monotonic() - began
+  if strokes.map(stroke => stroke.id) != List.filled_by(80_002, index => index - 1) {
+    panic("the fitted undo is wrong")
+  }
+
+  if not fit.skipped.is_empty() { panic("the fit skipped something") }
+  taken
+}
+
 fn main() -> u8 {
   // The best of a few runs leaves out the time that a busy machine gave to other work.
   var trim = trim_past_a_long_pause(), undo = undo_of_many_strokes()
+  var fit = fitted_undo_of_many_strokes()
   for _ in 0..4 {
     trim = min(trim, trim_past_a_long_pause())
     undo = min(undo, undo_of_many_strokes())
+    fit = min(fit, fitted_undo_of_many_strokes())
   }
 
   Console.print("a trim past a pause of 4,000 points: {trim}")
   Console.print("an undo of 40,000 strokes: {undo}")
-  if max(trim, undo) < 100ms { 0 } else { 1 }
+  Console.print("a fitted undo of 40,000 strokes among 80,000: {fit}")
+  if max(trim, undo) < 100ms and fit < 250ms { 0 } else { 1 }
 }
