@@ -1,8 +1,8 @@
 // The package's laws. This file is only here for its proofs, and can't be imported.
 import ./eraser { Eraser, PointData, Stroke, erase }
 import ./ink/change {
-  Change, Replacement, all_found, all_written, are_alike, is_listed, kin_in, size_after,
-  size_before,
+  Change, Replacement, alike_are_counted, all_found, all_written, are_alike, count_of, gain,
+  is_listed, kin_in, size_after, size_before,
 }
 
 // Generic code is proved for the types that it's given. This one's floats may be NaN.
@@ -33,6 +33,18 @@ pub fn apply_undo_redo(original: Ink, eraser: Eraser, path: [(F64, F64)]) -> Pro
       and identical(undone, original)
       and identical(strokes, erasure.strokes)
   )
+}
+
+// Whatever the change and the page, the page accepts the change that's fitted to it, and undoing
+// that gives the page back exactly.
+pub fn fit_apply_undo(change: Change<Int, Tilt>, page: Ink) -> ProofOnly<Bool> {
+  claim result
+
+  fitted = change.fit_to(page).change
+  var strokes = copy page
+  fitted.apply(edit strokes) catch _ { return proof_only(false) }
+  fitted.undo(edit strokes) catch _ { return proof_only(false) }
+  proof_only(identical(strokes, page))
 }
 
 // A NaN in one field of a point's data doesn't hide an edit to another.
@@ -71,15 +83,29 @@ pub fn undo_doubles_nothing(
   )
 }
 
-spec fn count_of(id: Int, strokes: [Stroke<Int, Tilt>]) -> Int {
-  strokes.count(stroke => stroke.id == id)
-}
+// Take any change that's the difference between two pages, as a gesture's, a fitted one and their
+// reverses are. Whatever page it's fitted to, an id that goes ahead ends up with as many strokes as
+// the change would have left it, and any other keeps its number.
+pub fn fit_doubles_nothing(
+  change: Change<Int, Tilt>,
+  from: Ink,
+  to: Ink,
+  page: Ink,
+  id: Int,
+) -> ProofOnly<Bool> {
+  proved require change.turns(from, to)
 
-// How many more strokes have an id once some replacements are made.
-spec fn gain(id: Int, replacements: [Replacement<Int, Tilt>]) -> Int {
-  claim is_listed(id, replacements) or result == 0
+  claim result
 
-  replacements.sum(step => count_of(id, step.added) - count_of(id, step.removed))
+  fit = change.fit_to(page)
+  var strokes = copy page
+  fit.change.apply(edit strokes) catch _ { return proof_only(false) }
+  proof counts_follow(fit.change, page, strokes, id)
+  proof counts_follow(change, from, to, id)
+  spec goes_ahead = is_listed(id, change.replacements) and not fit.skips(id)
+  prove if goes_ahead { count_of(id, change.before.kin) == count_of(id, from) }
+  prove goes_ahead or not is_listed(id, fit.change.replacements)
+  proof_only(count_of(id, strokes) == count_of(id, if goes_ahead { to } else { page }))
 }
 
 proof fn counts_follow(
@@ -115,12 +141,6 @@ proof fn counts_follow_up_to(
     spec start = size_before(steps[..done - 1]) + step.kept_before
     alike_are_counted(before[start..start + step.removed.size], step.removed, id)
   }
-}
-
-proof fn alike_are_counted(a: [Stroke<Int, Tilt>], b: [Stroke<Int, Tilt>], id: Int) {
-  require are_alike(a, b)
-
-  claim count_of(id, a) == count_of(id, b)
 }
 
 proof fn kin_are_counted(

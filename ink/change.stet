@@ -1,5 +1,5 @@
 // What one gesture did to a list of strokes, in a form that can be undone and done again.
-part fit
+part fit, fit_lemmas
 
 import ./rect { Rect }
 import ./stroke { PointData, Stroke }
