@@ -1,8 +1,8 @@
 // The package's laws. This file is only here for its proofs, and can't be imported.
-import ./eraser { Eraser, PointData, Stroke, erase }
+import ./eraser { Eraser, Erasure, Fit, PointData, Stroke, erase }
 import ./ink/change {
-  Change, Replacement, alike_are_counted, all_found, all_written, are_alike, count_of, gain,
-  is_listed, kin_in, size_after, size_before,
+  Change, Replacement, alike_are_counted, all_found, all_match, all_written, are_alike,
+  are_made_alike, count_of, gain, is_listed, kin_in, size_after, size_before,
 }
 
 // Generic code is proved for the types that it's given. This one's floats may be NaN.
@@ -102,10 +102,156 @@ pub fn fit_doubles_nothing(
   fit.change.apply(edit strokes) catch _ { return proof_only(false) }
   proof counts_follow(fit.change, page, strokes, id)
   proof counts_follow(change, from, to, id)
-  spec goes_ahead = is_listed(id, change.replacements) and not fit.skips(id)
-  prove if goes_ahead { count_of(id, change.before.kin) == count_of(id, from) }
-  prove goes_ahead or not is_listed(id, fit.change.replacements)
-  proof_only(count_of(id, strokes) == count_of(id, if goes_ahead { to } else { page }))
+  prove if goes_ahead(id, change, fit) { count_of(id, change.before.kin) == count_of(id, from) }
+  prove goes_ahead(id, change, fit) or not is_listed(id, fit.change.replacements)
+  proof_only(
+    count_of(id, strokes) == count_of(id, if goes_ahead(id, change, fit) { to } else { page })
+  )
+}
+
+// Whatever the change and the page, the strokes whose ids a fit skips, or that the change doesn't
+// list, stay exactly as they are, in order.
+pub fn fit_keeps_the_rest(change: Change<Int, Tilt>, page: Ink) -> ProofOnly<Bool> {
+  claim result
+
+  fit = change.fit_to(page)
+  var strokes = copy page
+  fit.change.apply(edit strokes) catch _ { return proof_only(false) }
+  spec steps = fit.change.replacements
+  prove every id: Int { is_listed(id, steps) == false or goes_ahead(id, change, fit) }
+  proof rest_is_kept_up_to(change, fit, steps.size, page, strokes)
+  prove identical(page, page[..size_before(steps)] + page[size_before(steps)..])
+  prove identical(strokes, strokes[..size_after(steps)] + strokes[size_after(steps)..])
+  proof_only(identical(rest_of(strokes, change, fit), rest_of(page, change, fit)))
+}
+
+// If others have only drawn new strokes on top since a gesture, its fitted undo skips nothing, and
+// gives exactly the originals, under those strokes.
+pub fn fitted_undo_brings_all_back(
+  original: Ink,
+  eraser: Eraser,
+  path: [(F64, F64)],
+  drawn: Ink,
+) -> ProofOnly<Bool> {
+  proved require every top in drawn {
+    every stroke in original { stroke.id != top.id }
+  }
+
+  claim result
+
+  erasure = erase(original, eraser, path) catch _ { return proof_only(true) }
+  undo = erasure.change.reversed()
+  var page = copy erasure.strokes
+  page.extend(drawn)
+  fit = undo.fit_to(page)
+  var strokes = copy page
+  fit.change.apply(edit strokes) catch _ { return proof_only(false) }
+  prove every top in drawn {
+    not is_listed(top.id, undo.replacements) and count_of(top.id, erasure.strokes) == 0
+  } by {
+    ids_are_not_invented(erasure, original, top.id)
+  }
+
+  prove identical(page[..erasure.strokes.size], erasure.strokes)
+  prove identical(page[erasure.strokes.size..], drawn)
+  prove undo.fits(erasure.strokes)
+  prove undo.fits_under_new_strokes(page, erasure.strokes.size)
+  proof same_is_written_up_to(
+    fit.change.replacements, undo.replacements, undo.replacements.size, erasure.strokes, original,
+    drawn, strokes,
+  )
+  proof_only(fit.skipped.is_empty() and identical(strokes, original + drawn))
+}
+
+spec fn goes_ahead(id: Int, change: Change<Int, Tilt>, fit: Fit<Int, Tilt>) -> Bool {
+  is_listed(id, change.replacements) and not fit.skips(id)
+}
+
+spec fn rest_of(
+  strokes: [Stroke<Int, Tilt>],
+  change: Change<Int, Tilt>,
+  fit: Fit<Int, Tilt>,
+) -> [Stroke<Int, Tilt>] {
+  strokes.filter(stroke => not goes_ahead(stroke.id, change, fit))
+}
+
+proof fn rest_is_kept_up_to(
+  change: Change<Int, Tilt>,
+  fit: Fit<Int, Tilt>,
+  done: Int,
+  before: [Stroke<Int, Tilt>],
+  after: [Stroke<Int, Tilt>],
+) {
+  spec steps = fit.change.replacements
+
+  require 0 <= done <= steps.size, all_written(steps, before, after), all_found(steps, before)
+  require every id: Int {
+    if is_listed(id, steps) { goes_ahead(id, change, fit) }
+  }
+
+  claim 0 <= size_before(steps[..done]) <= before.size
+    and 0 <= size_after(steps[..done]) <= after.size
+  claim identical(
+    rest_of(after[..size_after(steps[..done])], change, fit),
+    rest_of(before[..size_before(steps[..done])], change, fit),
+  )
+
+  if done > 0 {
+    rest_is_kept_up_to(change, fit, done - 1, before, after)
+    spec step = steps[done - 1]
+    spec from = size_before(steps[..done - 1])
+    spec to = size_after(steps[..done - 1])
+    spec start = from + step.kept_before
+    spec removed = before[start..start + step.removed.size]
+    prove every index, stroke in removed {
+      stroke.id == step.removed[index].id and is_listed(stroke.id, steps)
+    }
+
+    prove rest_of(removed, change, fit).size == 0
+    prove every stroke in step.added { is_listed(stroke.id, steps) }
+    prove rest_of(step.added, change, fit).size == 0
+    prove identical(
+      before[..size_before(steps[..done])],
+      before[..from] + before[from..start] + removed,
+    )
+    prove identical(
+      after[..size_after(steps[..done])],
+      after[..to] + before[from..start] + step.added,
+    )
+  }
+}
+
+proof fn ids_are_not_invented(erasure: Erasure<Int, Tilt>, original: [Stroke<Int, Tilt>], id: Int) {
+  require erasure.is_made_from(original), every stroke in original { stroke.id != id }
+
+  claim not is_listed(id, erasure.change.replacements) and count_of(id, erasure.strokes) == 0
+
+  prove every step in erasure.change.replacements { step.removed[0].id != id }
+  prove not is_listed(id, erasure.change.replacements)
+
+  counts_follow(erasure.change, original, erasure.strokes, id)
+}
+
+proof fn same_is_written_up_to(
+  made: [Replacement<Int, Tilt>],
+  listed: [Replacement<Int, Tilt>],
+  done: Int,
+  from: [Stroke<Int, Tilt>],
+  to: [Stroke<Int, Tilt>],
+  drawn: [Stroke<Int, Tilt>],
+  after: [Stroke<Int, Tilt>],
+) {
+  require 0 <= done <= listed.size, are_made_alike(made, listed)
+  require all_match(listed, from, to), all_written(made, from + drawn, after)
+
+  claim size_before(made[..done]) == size_before(listed[..done])
+  claim size_after(made[..done]) == size_after(listed[..done])
+  claim 0 <= size_after(listed[..done]) <= min(to.size, after.size)
+  claim identical(after[..size_after(listed[..done])], to[..size_after(listed[..done])])
+
+  if done > 0 {
+    same_is_written_up_to(made, listed, done - 1, from, to, drawn, after)
+  }
 }
 
 proof fn counts_follow(
