@@ -100,9 +100,10 @@ pub fn fit_doubles_nothing(
   fit = change.fit_to(page)
   var strokes = copy page
   fit.change.apply(edit strokes) catch _ { return proof_only(false) }
+
+  // An id that goes ahead gains as many here as it did there, and had just as many to begin with.
   proof counts_follow(fit.change, page, strokes, id)
   proof counts_follow(change, from, to, id)
-  prove if goes_ahead(id, change, fit) { count_of(id, change.before.kin) == count_of(id, from) }
   prove goes_ahead(id, change, fit) or not is_listed(id, fit.change.replacements)
   proof_only(
     count_of(id, strokes) == count_of(id, if goes_ahead(id, change, fit) { to } else { page })
@@ -118,10 +119,7 @@ pub fn fit_keeps_the_rest(change: Change<Int, Tilt>, page: Ink) -> ProofOnly<Boo
   var strokes = copy page
   fit.change.apply(edit strokes) catch _ { return proof_only(false) }
   spec steps = fit.change.replacements
-  prove every id: Int { is_listed(id, steps) == false or goes_ahead(id, change, fit) }
   proof rest_is_kept_up_to(change, fit, steps.size, page, strokes)
-  prove identical(page, page[..size_before(steps)] + page[size_before(steps)..])
-  prove identical(strokes, strokes[..size_after(steps)] + strokes[size_after(steps)..])
   proof_only(identical(rest_of(strokes, change, fit), rest_of(page, change, fit)))
 }
 
@@ -200,7 +198,6 @@ proof fn rest_is_kept_up_to(
     rest_is_kept_up_to(change, fit, done - 1, before, after)
     spec step = steps[done - 1]
     spec from = size_before(steps[..done - 1])
-    spec to = size_after(steps[..done - 1])
     spec start = from + step.kept_before
     spec removed = before[start..start + step.removed.size]
     prove every index, stroke in removed {
@@ -210,14 +207,6 @@ proof fn rest_is_kept_up_to(
     prove rest_of(removed, change, fit).size == 0
     prove every stroke in step.added { is_listed(stroke.id, steps) }
     prove rest_of(step.added, change, fit).size == 0
-    prove identical(
-      before[..size_before(steps[..done])],
-      before[..from] + before[from..start] + removed,
-    )
-    prove identical(
-      after[..size_after(steps[..done])],
-      after[..to] + before[from..start] + step.added,
-    )
   }
 }
 
@@ -225,9 +214,6 @@ proof fn ids_are_not_invented(erasure: Erasure<Int, Tilt>, original: [Stroke<Int
   require erasure.is_made_from(original), every stroke in original { stroke.id != id }
 
   claim not is_listed(id, erasure.change.replacements) and count_of(id, erasure.strokes) == 0
-
-  prove every step in erasure.change.replacements { step.removed[0].id != id }
-  prove not is_listed(id, erasure.change.replacements)
 
   counts_follow(erasure.change, original, erasure.strokes, id)
 }

@@ -108,7 +108,6 @@ fn Change.fit_by_id(self, page: [Stroke<Id, Data>]) -> Fit<Id, Data> {
 
       found = (places.get(id) else []).map(index => page[index])
       prove found.size == count_of(id, page)
-      prove (expected.get(id) else []).size == count_of(id, @before.kin)
       if not are_same(found, expected.get(id) else []) { reasons[id] = :edited }
     }
 
@@ -134,7 +133,6 @@ fn Change.fit_by_id(self, page: [Stroke<Id, Data>]) -> Fit<Id, Data> {
 
   change = spliced(page, splices, @redraw)
   skipped = ids.filter_map(id => reasons.get(id).map(reason => Skipped { id, reason }))
-  prove every skip in skipped { ids.has(skip.id) and reasons.has(skip.id) }
   prove every id: Id {
     if ids.has(id) and reasons.has(id) {
       any skip in skipped { skip.id == id }
@@ -202,7 +200,6 @@ fn placed<Id: Key + Copy + Owned, Data: PointData>(
       }
     }
 
-    prove every id: Id { id == step.id or step.replacement.gain(id) == 0 }
     if reasons.has(step.id) { continue }
     if step.splice_in(page, places) is some(splice) {
       found.push((step.id, splice))
@@ -213,7 +210,6 @@ fn placed<Id: Key + Copy + Owned, Data: PointData>(
 
   var splices = List<Splice<Id, Data>>()
   for index, (own_id, splice) in found {
-    invariant every kept in splices { kept.is_found(page) }
     invariant every kept in splices {
       any step in steps {
         identical(kept.replacement, step.replacement) and not reasons.has(step.id)
@@ -348,6 +344,8 @@ fn spliced<Id: Key + Copy + Owned, Data: PointData>(
   for index, splice in splices {
     invariant are_made_from(replacements, splices[..index])
     invariant at == size_before(replacements) and changed.size == size_after(replacements)
+
+    // So far, the replacements are exactly the difference between the two lists.
     invariant all_match(replacements, page, changed)
 
     (start, added) = (splice.start, splice.replacement.added)

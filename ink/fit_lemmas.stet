@@ -40,9 +40,7 @@ proof fn made_gain_alike<Id: Key + Copy + Owned, Data: PointData>(
 
   claim gain(id, made) == splices.sum(splice => splice.replacement.gain(id))
 
-  prove every index, one in made { one.gain(id) == splices[index].replacement.gain(id) } by {
-    alike_are_counted(one.removed, splices[index].replacement.removed, id)
-  }
+  prove every index, one in made { one.gain(id) == splices[index].replacement.gain(id) }
 }
 
 pub proof fn alike_are_counted<Id: Key + Copy + Owned, Data: PointData>(
