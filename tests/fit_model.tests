@@ -223,3 +223,39 @@ test "if strokes were only drawn on top, an undo brings all back where it was" (
 
   expect are_same(page, first_page + drawn)
 }
+
+// Spoils one part of a change, as a faulty save or load might.
+fn damage(edit rng: Rng, edit change: Edits) {
+  stray = bar(rng.below(4), rng.below(7))
+  edit step = change.replacements[rng.below(change.replacements.size)]
+  match rng.below(9) {
+    0 => step.kept_before = rng.below(4)
+    1 => step.removed.push(stray)
+    2 => step.added.push(stray)
+    3 => _ = step.removed.pop()
+    4 => _ = step.added.pop()
+    5 => rng.shuffle(edit change.replacements)
+    6 => rng.shuffle(edit change.before.gaps)
+    7 => edit_page(edit rng, edit change.before.kin, [stray])
+    else => edit_page(edit rng, edit change.after.kin, [stray])
+  }
+}
+
+test "even a damaged change is fitted, to one that the page accepts and undoes" (seed: Int) {
+  var rng = random.new(seed)
+  originals = drawn_page(edit rng)
+  erasure = gesture(edit rng, originals)
+  if erasure.change.is_empty() { return }
+  for (made, from) in [(erasure.change, originals), (erasure.change.reversed(), erasure.strokes)] {
+    var change = copy made, page = copy from
+    for _ in 0..3 {
+      damage(edit rng, edit change)
+      fitted = change.fit_to(page).change
+      var strokes = copy page
+      fitted.apply(edit strokes)
+      fitted.undo(edit strokes)
+      expect are_same(strokes, page)
+      move_on(edit rng, edit page, originals)
+    }
+  }
+}
