@@ -54,3 +54,6 @@ None.
 - For a fit, a *place* is a gap in the page as it is now. So "just above" one stroke and "just below"
   the next are the same place, and the strokes that come back there keep their old order.
 - A fit reports an id where the change first lists it, whichever of its strokes is the cause.
+- The new strokes on top of a page may share an id with each other, as when one has been cut since.
+- A fit doesn't fail even on a change that was damaged while it was saved. If it can't make sense of
+  one, it skips the ids as edited or reordered.

@@ -60,6 +60,7 @@ piece of 7: [(32, 0.5), (64, 1)]
 | `gesture.finish()` | Returns the surviving `strokes`, the `redraw` area and the `change`. |
 | `erase(strokes, eraser, path)` | Makes a whole gesture from a list of `(x, y)`. |
 | `change.undo(edit strokes)`, `change.apply(edit strokes)` | Undoes or redoes it. Then redraw `change.redraw`. |
+| `change.fit_to(strokes)` | Returns a `change` that fits the page as it is now, and the ids that it `skipped`. |
 | `change.replacements` | Lists each stroke that was replaced and its pieces, for saving or syncing. To save a change itself, keep its other fields too. |
 
 - **A piece is a stroke** with its original's id, in its original's place in the list. It keeps the
@@ -73,7 +74,7 @@ piece of 7: [(32, 0.5), (64, 1)]
   no more than its stroke's greatest width.
 - **Ink** is taken to be straight between points, with round ends, and `width` is the width as it's
   drawn. If you smooth or antialias it, pad the area with `area.grown(margin)`.
-- **An undo or a redo keeps later edits to other strokes,** and accepts strokes that were saved and
+- **A plain undo or redo keeps later edits to other strokes,** and accepts strokes that were saved and
   loaded again. It fails with `StaleChange`, and alters nothing, if any of these is so:
   - The list has another length than it expects, or a stroke that it would remove isn't in its place.
   - The strokes that share an id with one that it removes or brings back aren't just those that it
@@ -120,6 +121,85 @@ demo/main.stet draws one swipe in each mode:
 
     stet build demo/main.stet -o tmp/demo && tmp/demo > tmp/demo.svg
 
+## On a shared page
+
+One new stroke makes a plain undo stale. So if others can edit the page, *fit* each change to it
+first, whether it's an erasure, a redo or the reverse that undoes one. A fit alters nothing and never
+fails. It returns an ordinary change, which you can apply, undo, save or fit again.
+
+**The fitted change belongs on your undo stack,** and not the original, since it's what was done.
+
+```stet
+import ink/eraser { Change, Eraser, NoData, Point, Stroke, erase }
+
+type Line = Stroke<Int, NoData>
+
+fn bar(id: Int) -> Line {
+  y = 20.0 * F64(id)
+  Line.new(id, [0.0, 100.0].map(x => Point { x, y, width: 2.0, data: NoData {} }))
+}
+
+// Makes as much of a change as still fits, and returns what was done.
+fn make(change: Change<Int, NoData>, edit page: List<Line>) -> Change<Int, NoData> {
+  fit = change.fit_to(page)
+  fit.change.apply(edit page)
+  for skip in fit.skipped { Console.print("skipped {skip.id}: {skip.reason}") }
+  Console.print("the page is {page.map(stroke => stroke.id)}")
+  fit.change
+}
+
+fn main() {
+  var page: List<Line> = [bar(1), bar(2), bar(3)]
+  var undo_stack = List<Change<Int, NoData>>(), redo_stack = List<Change<Int, NoData>>()
+
+  // While I erase 2 and 3, someone locks 3.
+  erasure = erase(page, Eraser { mode: :whole, radius: 2.0 }, [(50.0, 40.0), (50.0, 60.0)])
+  page[2].is_locked = true
+  undo_stack.push(make(erasure.change, edit page))
+
+  // Someone draws 9, and then I undo.
+  page.push(bar(9))
+  if undo_stack.pop() is some(done) { redo_stack.push(make(done.reversed(), edit page).reversed()) }
+}
+```
+```text
+skipped 3: edited
+the page is [1, 3]
+the page is [1, 2, 3, 9]
+```
+
+A fitted change has the original's `redraw` area, or none if it changes nothing. It erases nothing
+anew, so a stroke that has arrived since stays, even in the eraser's path.
+
+**If strokes have only been drawn on top,** the fit does just what the change would, under them, and
+skips nothing. That's so if the page accepts the change, or would without some strokes at its top,
+whose ids neither the change lists nor any stroke beneath them has.
+
+**Otherwise it goes id by id.** All the strokes of a skipped id stay as they are, and the other ids
+go ahead. Each skipped id is listed once, in the change's order, with the first reason that applies:
+- `:edited`: The page's strokes with that id aren't just those that the change expects, unedited and
+  in order. Where they now lie doesn't matter.
+- `:reordered`: Another stroke now lies between the pieces that would be joined into one. Or a stroke
+  that left no pieces would come back, and both of its neighbors remain, but the lower isn't wholly
+  below the upper.
+
+Those *neighbors* are the strokes just below and just above its place, on the page that the change
+expects. One with the stroke's own id means that very piece. Any other means all the strokes that
+now have its id.
+
+Pieces take their stroke's place as it is now, and a stroke takes its pieces'. One that left no
+pieces goes in the first of these places that applies, and those that go to the same place keep
+their old order:
+1. Right beside a neighbor with its own id, trying the lower one first.
+2. At the bottom, if it had no lower neighbor.
+3. Just above its lower neighbor, if that remains.
+4. Just below its upper neighbor, if that remains.
+5. On top.
+
+**Neighbors can't settle every order.** If both have gone, or two changes bring strokes back to one
+place, those may not be in the order that they once had, even if they're pieces of one stroke. For a
+fit, "between its old neighbors" means no more than that list.
+
 ## Speed
 
 bench/main.stet times pages of a million points. With 40,000 strokes, starting or finishing a gesture
@@ -128,7 +208,8 @@ points in one stroke, an average move took 8 ms and a swipe 100 ms in the slowes
 moves include fetching the pieces to draw.
 
 bench/deadlines.stet checks that two jobs take under 0.1 s. A trim past a pause of 4,000 points took
-about 10 ms, and an undo that brings back 40,000 strokes about 5 ms.
+about 10 ms, and an undo that brings back 40,000 strokes about 5 ms. It allows 0.25 s to fit and apply
+an undo that puts 40,000 strokes back between 40,000 others, which took about 50 ms.
 
 A trim's search for crossings can take quadratic time where many segments overlap, except in a pause
 whose size is within the pen's width. Trimming past 32,000 points that trembled as they drifted a few
@@ -148,6 +229,16 @@ widths took 2 s, and across 16,000 passes of shading 6 s.
   it is then, in order.
 - **An undo doubles no stroke,** whatever the list has become. If it's accepted, each id that the
   gesture changed has as many strokes as it had before the gesture, and any other keeps its number.
+- **A page accepts the change that was fitted to it,** and undoing that gives the page back exactly.
+  It has the original's area, or none if it's empty.
+- **A fit overwrites no later work.** Each replacement that it makes is one of the original's, on
+  strokes that are unedited. The strokes whose ids it skips, or that the change doesn't list, stay
+  identical and in order.
+- **A fit doubles no stroke.** For a gesture's change, a fitted one or the reverse of either, an id
+  that it lists and the fit doesn't skip ends up with as many strokes as that change left it. Any
+  other keeps its number.
+- **Under strokes that were drawn on top, a fit skips nothing,** and makes the same replacements in
+  the same places. So a gesture's fitted undo gives exactly the originals, under those strokes.
 - **What a move erases is inside the area that it returns.** Each spot that goes, even in a crumb,
   lies on a stretch whose ends and points have their ink in that area. A move that returns none
   erases nothing, and no move brings ink back. The gesture's area holds each move's, and its change
@@ -172,9 +263,11 @@ widths took 2 s, and across 16,000 passes of shading 6 s.
 - Where cuts and crossings fall, a new end's exact numbers, and which pieces are crumbs.
 - That a stroke's pieces are in order along it, and don't overlap.
 - That a redo doubles no ink, and that no order of undos and redos does.
+- When a fit goes id by id, which ids it skips, why and in what order, and where it puts the strokes.
+- That a fit never panics, and that no order of fitted changes doubles ink.
 - That an area is no larger than it has to be, and what `strokes_in` returns for one.
 
 Those have examples, and are compared on random pages with a slow model that shares no geometry with
-the package (model, redraw, crumbs and history, in tests/). The comparison of other kinds of point
-data, such as lists, maps and variants, is only tested too. test/hidden_data.sh checks that data with
-private fields doesn't compile without its line.
+the package (model, redraw, crumbs, history and fit_model, in tests/). The comparison of other kinds
+of point data, such as lists, maps and variants, is only tested too. test/hidden_data.sh checks that
+data with private fields doesn't compile without its line.
