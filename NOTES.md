@@ -5,6 +5,7 @@ None.
 
 ## Rules that must always hold
 1. A swipe erases everything along its path, however far apart its samples or a stroke's points are.
+   With a view, that's all of the path that's inside it, even between two samples that are outside.
 2. Ink that I didn't touch stays, apart from crumbs and what the chosen mode takes with the touch.
 3. Untouched and locked strokes come back exactly as they were.
 4. Every piece names its original stroke, keeps that stroke's place in the drawing order, and has
@@ -21,6 +22,9 @@ None.
    exactly.
 10. If others have only drawn new strokes on top, my fitted undo brings back all that I erased, where
     it was.
+11. The eraser erases nothing while its center is outside the view.
+12. With no view, or one that holds all of the gesture's positions, every answer is exactly the same,
+    and a program that gives no view needs no edit.
 
 ## Other rules
 - Touching goes by the ink, and not by the line through its points. A graze of a thick stroke's edge
@@ -32,7 +36,10 @@ None.
   same path again erases nothing more. Within one gesture it can still move a cut end by a rounding
   error, and return a small area for that.
 - A cut end stops where its round cap just clears the eraser.
-- A gesture's first position erases on the spot, so a tap works. A refused position changes nothing.
+- A gesture's first position erases on the spot if it's in the view, so a tap works. A refused
+  position changes nothing.
+- A swipe that meets the view at just one spot, such as a corner, erases there as a tap would. One
+  that misses it by any amount erases nothing.
 - A stroke that wasn't touched is never a crumb, however small it is.
 - Trimming goes by the crossings that were there when the gesture began. With none on one side of
   the touch, the stroke is removed up to that end.
