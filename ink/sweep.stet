@@ -15,12 +15,16 @@ pub data Sweep { start: Vec, end: Vec, radius: F64 }
 // How far a disc is outside a sweep, which is negative if they overlap, and which way is out.
 data Clearance { gap: F64, outward: Vec }
 
+// Returns the smallest rectangle that the eraser's center stays in.
+pub fn Sweep.center_bounds(self) -> Rect {
+  (low, high) = (@start.min(@end), @start.max(@end))
+  Rect { min_x: low.x, min_y: low.y, max_x: high.x, max_y: high.y }
+}
+
 // A quick test, which is false only if the sweep can't touch any ink inside the box.
 pub fn Sweep.may_reach(self, box: Rect) -> Bool {
-  (low, high) = (@start.min(@end), @start.max(@end))
-  path = Rect { min_x: low.x, min_y: low.y, max_x: high.x, max_y: high.y }
   near = box.grown(@radius)
-  if not near.overlaps(path) { return false }
+  if not near.overlaps(@center_bounds()) { return false }
 
   // A long diagonal swipe's rectangle holds most of the page, so see whether its line passes to
   // one side of the box.

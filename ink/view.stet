@@ -1,0 +1,63 @@
+// Finds the part of a sweep in which the eraser's center is inside a view.
+import math
+import vectors { vec2 }
+import ./rect { Rect }
+import ./shape { Vec }
+import ./sweep { Sweep }
+
+// Returns the part of a sweep that's inside a view, which may be a single spot.
+pub fn part_inside(view: Rect, sweep: Sweep) -> Sweep? {
+  is_met = is_inside(view, sweep.start) or is_inside(view, sweep.end) or is_crossed(view, sweep)
+  if not is_met { return none }
+
+  start = entrance(view, sweep.start, sweep.end)
+  end = entrance(view, sweep.end, sweep.start)
+  Sweep { ..sweep, start, end }
+}
+
+// The edge counts as inside.
+pub fn is_inside(view: Rect, at: Vec) -> Bool {
+  view.min_x <= at.x <= view.max_x and view.min_y <= at.y <= view.max_y
+}
+
+// A sweep misses a view only if it's all beyond one edge, or has all four corners to one side.
+fn is_crossed(view: Rect, sweep: Sweep) -> Bool {
+  if not view.overlaps(sweep.center_bounds()) { return false }
+
+  sides = [
+    side(sweep.start, sweep.end, vec2(view.min_x, view.min_y)),
+    side(sweep.start, sweep.end, vec2(view.min_x, view.max_y)),
+    side(sweep.start, sweep.end, vec2(view.max_x, view.min_y)),
+    side(sweep.start, sweep.end, vec2(view.max_x, view.max_y)),
+  ]
+
+  sides.any(it => it <= 0.0) and sides.any(it => it >= 0.0)
+}
+
+// Returns the first spot that's inside a view, on a straight way that's known to meet it.
+fn entrance(view: Rect, from: Vec, to: Vec) -> Vec {
+  if is_inside(view, from) { return from }
+
+  // A level or upright way runs straight to the nearest spot.
+  near = nearest(view, from)
+  offset = side(from, to, near)
+  if offset == 0.0 { return near }
+
+  // These are the way's x where it's level with that spot, and its y where it's right above or
+  // below it. One is where it comes in. The other is short of the view, and so lands on that edge.
+  course = to - from
+  nearest(view, vec2(near.x + offset / course.y, near.y - offset / course.x))
+}
+
+fn nearest(view: Rect, to: Vec) -> Vec {
+  vec2(to.x.clamp(view.min_x, view.max_x), to.y.clamp(view.min_y, view.max_y))
+}
+
+// This is `(to - from).cross(spot - from)`, multiplied out so that it's rounded only once. Its sign
+// has to be exact, since the whole disc erases if a swipe so much as touches a corner.
+fn side(from: Vec, to: Vec, spot: Vec) -> F64 {
+  math.exact_dot(
+    [from.x, to.x, spot.x, -from.y, -to.y, -spot.y],
+    [to.y, spot.y, from.y, to.x, spot.x, from.x],
+  )
+}
