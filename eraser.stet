@@ -1,7 +1,8 @@
 // Sweeps an eraser across pen strokes.
 //
 // Start a Gesture when the eraser goes down, give it each position, and finish it when the eraser
-// is lifted. If you already have the whole path, call `erase`.
+// is lifted. If you already have the whole path, call `erase`. To keep it from erasing while it's
+// off the canvas, use `Gesture.in_view` or `erase_in_view`.
 
 pub module
 
@@ -10,6 +11,7 @@ import ./ink/gesture
 import ./ink/rect
 import ./ink/same
 import ./ink/stroke
+import ./ink/view as views
 
 pub trait PointData = stroke.PointData
 pub trait Same = same.Same
@@ -22,6 +24,7 @@ pub type Rect = rect.Rect
 pub type Mode = gesture.Mode
 pub type Eraser = gesture.Eraser
 pub type InvalidEraser = gesture.InvalidEraser
+pub type InvalidView = views.InvalidView
 pub type Gesture<Id: Key + Copy + Owned, Data: PointData> = gesture.Gesture<Id, Data>
 pub type Erasure<Id: Key + Copy + Owned, Data: PointData> = gesture.Erasure<Id, Data>
 
@@ -57,5 +60,17 @@ pub fn erase<Id: Key + Copy + Owned, Data: PointData>(
     _ = movement.move_to(x, y)
   }
 
+  movement.finish()
+}
+
+// Like `erase`, but the eraser erases nothing while its center is outside the view.
+pub fn erase_in_view<Id: Key + Copy + Owned, Data: PointData>(
+  take strokes: List<Stroke<Id, Data>>,
+  eraser: Eraser,
+  view: Rect,
+  path: [(F64, F64)],
+) -> Erasure<Id, Data> fails InvalidEraser | InvalidView {
+  var movement = Gesture<Id, Data>.in_view(strokes, eraser, view)
+  for (x, y) in path { _ = movement.move_to(x, y) }
   movement.finish()
 }

@@ -8,6 +8,7 @@ import ./shape { Shape, Span, Vec }
 import ./spans { has_ink, joined, split }
 import ./stroke { PointData, Stroke, is_position, locked, max_coordinate }
 import ./sweep { Sweep, least_overlap }
+import ./view { InvalidView, check_view, part_inside }
 
 // What goes when the eraser touches a stroke.
 pub type Mode =
@@ -75,6 +76,8 @@ pub spec fn Erasure.lists_only_touched(self, path: [(F64, F64)], radius: F64) ->
 // One movement of the eraser, from when it's put down until it's lifted.
 pub type Gesture<Id: Key + Copy + Owned, Data: PointData> {
   eraser: Eraser,
+  // If there is one, the eraser only erases while its center is inside it.
+  view: Rect? = none,
   // The strokes as they were when the gesture began.
   pub readonly originals: List<Stroke<Id, Data>>,
   tree: BoxTree,
@@ -114,6 +117,17 @@ pub fn Gesture.new(take originals: List<Stroke<Id, Data>>, eraser: Eraser) -> Ge
   Gesture { eraser, originals, tree }
 }
 
+// Like `new`, but the eraser erases nothing while its center is outside the view.
+pub fn Gesture.in_view(
+  take originals: List<Stroke<Id, Data>>,
+  eraser: Eraser,
+  view: Rect,
+) -> Gesture<Id, Data> fails InvalidEraser | InvalidView {
+  gesture = Gesture<Id, Data>.new(originals, eraser)
+  check_view(view)
+  Gesture { ..gesture, view }
+}
+
 // Erases along a straight line from the last position, or on the spot if this is the first.
 // Returns the area that this move changed, or none if it changed nothing.
 pub fn Gesture.move_to(edit self, x: F64, y: F64) -> Rect? fails InvalidEraser {
@@ -129,9 +143,10 @@ pub fn Gesture.move_to(edit self, x: F64, y: F64) -> Rect? fails InvalidEraser {
 
   if not is_position(x, y) { fail InvalidEraser.position }
   position = vec2(x, y)
-  sweep = Sweep { start: @last_position else position, end: position, radius: @eraser.radius }
+  way = Sweep { start: @last_position else position, end: position, radius: @eraser.radius }
   @last_position = position
   @path = proof_only(@path + [(x, y)])
+  sweep = if @view is some(view) { try part_inside(view, way) } else { way }
 
   var changed: Rect? = none
   for index in @tree.find(box => sweep.may_reach(box)) {

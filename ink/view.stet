@@ -3,7 +3,23 @@ import math
 import vectors { vec2 }
 import ./rect { Rect }
 import ./shape { Vec }
+import ./stroke { is_position }
 import ./sweep { Sweep }
+
+// This isn't a case of InvalidEraser, so a program that gives no view has nothing more to handle.
+pub data InvalidView {}
+
+pub InvalidView is Shown {
+  fn text(self) -> Text {
+    "the eraser's view must have numbers from -1e12 to 1e12, and no minimum over its maximum"
+  }
+}
+
+pub fn check_view(view: Rect) fails InvalidView {
+  is_in_range = is_position(view.min_x, view.min_y) and is_position(view.max_x, view.max_y)
+  is_in_order = view.min_x <= view.max_x and view.min_y <= view.max_y
+  if not (is_in_range and is_in_order) { fail InvalidView {} }
+}
 
 // Returns the part of a sweep that's inside a view, which may be a single spot.
 pub fn part_inside(view: Rect, sweep: Sweep) -> Sweep? {
