@@ -1,4 +1,4 @@
-import eraser { Eraser, Mode, NoData, Point, erase }
+import eraser { Eraser, Mode, NoData, Point, Rect, erase, erase_in_view }
 import random { Rng }
 import ./drawing { Line, described, line, point }
 import ./scenes { Traced, scene, stretches }
@@ -54,6 +54,27 @@ test "any mix of huge and tiny numbers gives valid pieces, and can be undone" (
   erasure.change.undo(edit strokes)
   expect strokes.size == page.size
   for index, stroke in strokes { expect stroke.is_same_as(page[index]) }
+}
+
+test "a view with any mix of huge and tiny numbers erases only near itself" (
+  drawn: List<(u8, u8)>,
+  moves: List<(u8, u8)>,
+  edges: [u8; 4],
+) {
+  dots = drawn.map(((x, y)) => line("{x} {y}", [(coordinate(x), coordinate(y))], width: 0.0))
+  [a, b, c, d] = edges.map(pick => coordinate(pick)) else panic("a view has four edges")
+  view = Rect { min_x: min(a, b), min_y: min(c, d), max_x: max(a, b), max_y: max(c, d) }
+  path = moves.map(((x, y)) => (coordinate(x), coordinate(y)))
+  erasure = erase_in_view(dots, Eraser { mode: :whole, radius: 0.5 }, view, path)
+  for replacement in erasure.change.replacements {
+    expect replacement.removed[0].bounds().overlaps(view.grown(0.5))
+  }
+
+  // A dot that's right under a position in the view has gone.
+  for dot in erasure.strokes {
+    at = dot.points()[0]
+    expect not (path.has((at.x, at.y)) and dot.bounds().overlaps(view))
+  }
 }
 
 // A line through the origin, which runs a long way in both directions.

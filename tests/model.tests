@@ -4,7 +4,7 @@ import eraser { Eraser, Mode, Point, Rect, erase }
 import ./scenes { Place, Scene, Traced, scene, stretches, with_pauses }
 
 // The model has no opinion of ink that's this close to the eraser's edge.
-const doubt = 1e-4
+pub const doubt = 1e-4
 
 pub fn point_at(stroke: Traced, position: F64) -> Point<Place> {
   points = stroke.points()
@@ -27,7 +27,7 @@ pub fn spots(stroke: Traced) -> List<Point<Place>> {
 
 // How far the ink at a spot is from the ground that the eraser covered. It's negative if they
 // overlap.
-fn gap(spot: Point<Place>, page: Scene) -> F64 {
+pub fn gap(spot: Point<Place>, page: Scene) -> F64 {
   var least = F64.infinity()
   for index, (x2, y2) in page.path {
     (x1, y1) = page.path[max(index - 1, 0)]
