@@ -1,5 +1,5 @@
 // The package's laws. This file is only here for its proofs, and can't be imported.
-import ./eraser { Eraser, Erasure, Fit, PointData, Stroke, erase }
+import ./eraser { Eraser, Erasure, Fit, PointData, Rect, Stroke, erase, erase_in_view }
 import ./ink/change {
   Change, Replacement, alike_are_counted, all_found, all_match, all_written, are_alike,
   are_made_alike, count_of, gain, is_listed, kin_in, size_after, size_before,
@@ -16,12 +16,26 @@ pub Tilt is PointData {
 
 pub type Ink = List<Stroke<Int, Tilt>>
 
+// Makes a gesture with or without a view, so that each law covers both.
+fn erased(original: Ink, eraser: Eraser, view: Rect?, path: [(F64, F64)]) -> Erasure<Int, Tilt> {
+  if view is some(rect) {
+    erase_in_view(original, eraser, rect, path)
+  } else {
+    erase(original, eraser, path)
+  }
+}
+
 // A gesture's change is never refused by the strokes that it was made for. It gives exactly the
 // survivors, its undo gives exactly the originals, and a redo gives the survivors again.
-pub fn apply_undo_redo(original: Ink, eraser: Eraser, path: [(F64, F64)]) -> ProofOnly<Bool> {
+pub fn apply_undo_redo(
+  original: Ink,
+  eraser: Eraser,
+  view: Rect?,
+  path: [(F64, F64)],
+) -> ProofOnly<Bool> {
   claim result
 
-  erasure = erase(original, eraser, path) catch _ { return proof_only(true) }
+  erasure = erased(original, eraser, view, path) catch _ { return proof_only(true) }
   var strokes = copy original
   erasure.change.apply(edit strokes) catch _ { return proof_only(false) }
   spec applied = strokes
@@ -62,13 +76,14 @@ spec fn is_unedited(a: F64, b: F64) -> Bool { a == b or (a.is_nan() and b.is_nan
 pub fn undo_doubles_nothing(
   original: Ink,
   eraser: Eraser,
+  view: Rect?,
   path: [(F64, F64)],
   page: Ink,
   id: Int,
 ) -> ProofOnly<Bool> {
   claim result
 
-  erasure = erase(original, eraser, path) catch _ { return proof_only(true) }
+  erasure = erased(original, eraser, view, path) catch _ { return proof_only(true) }
   var strokes = copy page
   erasure.change.undo(edit strokes) catch _ { return proof_only(true) }
 
@@ -128,6 +143,7 @@ pub fn fit_keeps_the_rest(change: Change<Int, Tilt>, page: Ink) -> ProofOnly<Boo
 pub fn fitted_undo_brings_all_back(
   original: Ink,
   eraser: Eraser,
+  view: Rect?,
   path: [(F64, F64)],
   drawn: Ink,
 ) -> ProofOnly<Bool> {
@@ -137,7 +153,7 @@ pub fn fitted_undo_brings_all_back(
 
   claim result
 
-  erasure = erase(original, eraser, path) catch _ { return proof_only(true) }
+  erasure = erased(original, eraser, view, path) catch _ { return proof_only(true) }
   undo = erasure.change.reversed()
   var page = copy erasure.strokes
   page.extend(drawn)

@@ -8,7 +8,9 @@ import ./shape { Shape, Span, Vec }
 import ./spans { has_ink, joined, split }
 import ./stroke { PointData, Stroke, is_position, locked, max_coordinate }
 import ./sweep { Sweep, least_overlap }
-import ./view { InvalidView, check_view, part_inside }
+import ./view {
+  InvalidView, are_past_one_edge, check_view, is_valid_view, part_inside, stays_in_view,
+}
 
 // What goes when the eraser touches a stroke.
 pub type Mode =
@@ -67,9 +69,23 @@ pub spec fn Erasure.is_made_from(self, originals: [Stroke<Id, Data>]) -> Bool {
 }
 
 // Whether the eraser touched each stroke that the change lists.
-pub spec fn Erasure.lists_only_touched(self, path: [(F64, F64)], radius: F64) -> Bool {
+pub spec fn Erasure.lists_only_touched(self, path: [(F64, F64)], radius: F64, view: Rect?) -> Bool {
   every replacement in @change.replacements {
-    every stroke in replacement.removed { is_touched(stroke.shape, path, radius) }
+    every stroke in replacement.removed { is_touched(stroke.shape, path, radius, view) }
+  }
+}
+
+// Whether the eraser could reach each stroke that the change lists without its center leaving a
+// view. This goes by neither the path nor how the code cuts it off.
+pub spec fn Erasure.lists_only_in_reach(self, view: Rect, radius: F64) -> Bool {
+  every replacement in @change.replacements {
+    every stroke in replacement.removed {
+      any sweep: Sweep {
+        identical(sweep.radius, radius)
+          and stays_in_view(sweep, view)
+          and sweep.overlaps(stroke.shape)
+      }
+    }
   }
 }
 
@@ -93,11 +109,15 @@ pub type Gesture<Id: Key + Copy + Owned, Data: PointData> {
   claim every index, _ in @remains {
     0 <= index < @originals.size and not @originals[index].is_locked
   }
-  claim every index, _ in @remains { is_touched(@originals[index].shape, @path, @eraser.radius) }
+  claim every index, _ in @remains {
+    is_touched(@originals[index].shape, @path, @eraser.radius, @view)
+  }
   claim @eraser.is_valid()
   claim identical(@last_position, @path.last().map(((x, y)) => vec2(x, y)))
   claim every method {
-    identical(@originals, old @originals) and identical(@eraser, old @eraser)
+    identical(@originals, old @originals)
+      and identical(@eraser, old @eraser)
+      and identical(@view, old @view)
   }
 
 // The strokes are in drawing order, with the bottom one first.
@@ -107,6 +127,7 @@ pub fn Gesture.new(take originals: List<Stroke<Id, Data>>, eraser: Eraser) -> Ge
   claim if succeeds {
     identical(result.originals, old originals)
       and identical(result.eraser, eraser)
+      and result.view is none
       and result.remains.is_empty()
       and result.path.is_empty()
   }
@@ -123,6 +144,16 @@ pub fn Gesture.in_view(
   eraser: Eraser,
   view: Rect,
 ) -> Gesture<Id, Data> fails InvalidEraser | InvalidView {
+  claim succeeds == (eraser.is_valid() and is_valid_view(view))
+  claim if not eraser.is_valid() { fails InvalidEraser }
+  claim if succeeds {
+    identical(result.originals, old originals)
+      and identical(result.eraser, eraser)
+      and identical(result.view, some(view))
+      and result.remains.is_empty()
+      and result.path.is_empty()
+  }
+
   gesture = Gesture<Id, Data>.new(originals, eraser)
   check_view(view)
   Gesture { ..gesture, view }
@@ -140,6 +171,13 @@ pub fn Gesture.move_to(edit self, x: F64, y: F64) -> Rect? fails InvalidEraser {
   claim if succeeds and result is none { identical(@remains, old @remains) }
   claim if succeeds and result is some(area) { holds(@redraw, area) }
   claim if old @redraw is some(area) { holds(@redraw, area) }
+
+  // A tap outside the view erases nothing, and nor does a move that stays past one of its edges.
+  claim if succeeds
+      and @view is some(view)
+      and are_past_one_edge((old @last_position) else vec2(x, y), vec2(x, y), view) {
+    result is none
+  }
 
   if not is_position(x, y) { fail InvalidEraser.position }
   position = vec2(x, y)
@@ -162,7 +200,7 @@ pub fn Gesture.move_to(edit self, x: F64, y: F64) -> Rect? fails InvalidEraser {
 // Sweeps one stroke, and returns the bounds of the ink that it lost.
 fn Gesture.erase_from(edit self, index: Int, sweep: Sweep) -> Rect? {
   proved require not @path.is_empty()
-  proved require identical(sweep, sweep_to(@path, @path.size - 1, @eraser.radius))
+  proved require identical(some(sweep), sweep_to(@path, @path.size - 1, @eraser.radius, @view))
 
   claim identical(@path, old @path) and identical(@redraw, old @redraw)
   claim @differs_only_in(result, old @remains)
@@ -254,7 +292,7 @@ pub fn Gesture.strokes_in(self, area: Rect) -> List<Stroke<Id, Data>> {
 pub fn Gesture.finish(self) -> Erasure<Id, Data> {
   claim result.is_made_from(@originals)
   claim identical(result.redraw, @redraw) and identical(result.change.redraw, @redraw)
-  claim result.lists_only_touched(@path, @eraser.radius)
+  claim result.lists_only_touched(@path, @eraser.radius, @view)
   claim identical(locked(result.strokes), locked(@originals))
 
   var survivors = List<Stroke<Id, Data>>(), replacements = List<Replacement<Id, Data>>(), kept = 0
@@ -265,7 +303,9 @@ pub fn Gesture.finish(self) -> Erasure<Id, Data> {
     invariant all_match(replacements, @originals, survivors)
     invariant every replacement in replacements { replacement.is_erasure() }
     invariant every replacement in replacements {
-      every removed in replacement.removed { is_touched(removed.shape, @path, @eraser.radius) }
+      every removed in replacement.removed {
+        is_touched(removed.shape, @path, @eraser.radius, @view)
+      }
     }
 
     invariant identical(locked(survivors), locked(@originals[..index]))
@@ -287,16 +327,20 @@ pub fn Gesture.finish(self) -> Erasure<Id, Data> {
 
 // The claims above are written in terms of these definitions, which are never compiled.
 
-pub spec fn is_touched(shape: Shape, path: [(F64, F64)], radius: F64) -> Bool {
-  any index in 0..path.size { sweep_to(path, index, radius).overlaps(shape) }
+pub spec fn is_touched(shape: Shape, path: [(F64, F64)], radius: F64, view: Rect?) -> Bool {
+  any index in 0..path.size {
+    sweep_to(path, index, radius, view) is some(sweep) and sweep.overlaps(shape)
+  }
 }
 
-// The ground that the eraser covers on its way to one of a path's positions.
-spec fn sweep_to(path: [(F64, F64)], index: Int, radius: F64) -> Sweep {
+// The ground that the eraser covers on its way to one of a path's positions, while its center is in
+// the view.
+spec fn sweep_to(path: [(F64, F64)], index: Int, radius: F64, view: Rect?) -> Sweep? {
   require 0 <= index < path.size
 
   (start, end) = (path[max(index - 1, 0)], path[index])
-  Sweep { start: vec2(start.0, start.1), end: vec2(end.0, end.1), radius }
+  way = Sweep { start: vec2(start.0, start.1), end: vec2(end.0, end.1), radius }
+  if view is some(rect) { part_inside(rect, way) } else { way }
 }
 
 // Whether no ink has come back since an earlier state, and an area holds all that has gone.

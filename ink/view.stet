@@ -16,6 +16,8 @@ pub InvalidView is Shown {
 }
 
 pub fn check_view(view: Rect) fails InvalidView {
+  claim succeeds == is_valid_view(view)
+
   is_in_range = is_position(view.min_x, view.min_y) and is_position(view.max_x, view.max_y)
   is_in_order = view.min_x <= view.max_x and view.min_y <= view.max_y
   if not (is_in_range and is_in_order) { fail InvalidView {} }
@@ -23,6 +25,15 @@ pub fn check_view(view: Rect) fails InvalidView {
 
 // Returns the part of a sweep that's inside a view, which may be a single spot.
 pub fn part_inside(view: Rect, sweep: Sweep) -> Sweep? {
+  claim if is_in_view(sweep.start, view) {
+    result is some(part) and identical(part.start, sweep.start)
+  }
+
+  claim if is_in_view(sweep.end, view) { result is some(part) and identical(part.end, sweep.end) }
+  claim if result is some(part) { identical(part.radius, sweep.radius) }
+  claim if are_past_one_edge(sweep.start, sweep.end, view) { result is none }
+  claim if is_valid_view(view) and result is some(part) { stays_in_view(part, view) }
+
   is_met = is_inside(view, sweep.start) or is_inside(view, sweep.end) or is_crossed(view, sweep)
   if not is_met { return none }
 
@@ -32,7 +43,7 @@ pub fn part_inside(view: Rect, sweep: Sweep) -> Sweep? {
 }
 
 // The edge counts as inside.
-pub fn is_inside(view: Rect, at: Vec) -> Bool {
+fn is_inside(view: Rect, at: Vec) -> Bool {
   view.min_x <= at.x <= view.max_x and view.min_y <= at.y <= view.max_y
 }
 
@@ -76,4 +87,28 @@ fn side(from: Vec, to: Vec, spot: Vec) -> F64 {
     [from.x, to.x, spot.x, -from.y, -to.y, -spot.y],
     [to.y, spot.y, from.y, to.x, spot.x, from.x],
   )
+}
+
+// The claims about views are written in terms of these definitions, which are never compiled.
+
+pub spec fn is_valid_view(view: Rect) -> Bool {
+  -1e12 <= view.min_x <= view.max_x <= 1e12 and -1e12 <= view.min_y <= view.max_y <= 1e12
+}
+
+pub spec fn is_in_view(at: Vec, view: Rect) -> Bool {
+  view.min_x <= at.x <= view.max_x and view.min_y <= at.y <= view.max_y
+}
+
+// Whether two positions are both outside the same edge, as a tap outside the view is with itself.
+pub spec fn are_past_one_edge(a: Vec, b: Vec, view: Rect) -> Bool {
+  (a.x < view.min_x and b.x < view.min_x)
+    or (a.x > view.max_x and b.x > view.max_x)
+    or (a.y < view.min_y and b.y < view.min_y)
+    or (a.y > view.max_y and b.y > view.max_y)
+}
+
+// A view has no dents, so a straight way is inside it if neither end is outside.
+pub spec fn stays_in_view(sweep: Sweep, view: Rect) -> Bool {
+  not are_past_one_edge(sweep.start, sweep.start, view)
+    and not are_past_one_edge(sweep.end, sweep.end, view)
 }
