@@ -47,7 +47,7 @@ pub fn erase<Id: Key + Copy + Owned, Data: PointData>(
   claim succeeds
     == (eraser.is_valid() and path.all(((x, y)) => x.abs() <= 1e12 and y.abs() <= 1e12))
   claim if succeeds { result.is_made_from(old strokes) }
-  claim if succeeds { result.lists_only_touched(path, eraser.radius, none) }
+  claim if succeeds { result.lists_only_touched(path, eraser.radius) }
   claim if succeeds { identical(result.change.redraw, result.redraw) }
   claim if succeeds {
     identical(stroke.locked(result.strokes), stroke.locked(old strokes))
@@ -75,7 +75,7 @@ pub fn erase_in_view<Id: Key + Copy + Owned, Data: PointData>(
       and views.is_valid_view(view)
       and path.all(((x, y)) => x.abs() <= 1e12 and y.abs() <= 1e12))
   claim if succeeds { result.is_made_from(old strokes) }
-  claim if succeeds { result.lists_only_touched(path, eraser.radius, view) }
+  claim if succeeds { result.lists_only_touched_in(path, eraser.radius, view) }
   claim if succeeds { result.lists_only_in_reach(view, eraser.radius) }
   claim if succeeds { identical(result.change.redraw, result.redraw) }
   claim if succeeds {

@@ -69,7 +69,17 @@ pub spec fn Erasure.is_made_from(self, originals: [Stroke<Id, Data>]) -> Bool {
 }
 
 // Whether the eraser touched each stroke that the change lists.
-pub spec fn Erasure.lists_only_touched(self, path: [(F64, F64)], radius: F64, view: Rect?) -> Bool {
+pub spec fn Erasure.lists_only_touched(self, path: [(F64, F64)], radius: F64) -> Bool {
+  @lists_only_touched_in(path, radius, none)
+}
+
+// Whether it did so while its center was in the view, if there is one.
+pub spec fn Erasure.lists_only_touched_in(
+  self,
+  path: [(F64, F64)],
+  radius: F64,
+  view: Rect?,
+) -> Bool {
   every replacement in @change.replacements {
     every stroke in replacement.removed { is_touched(stroke.shape, path, radius, view) }
   }
@@ -292,7 +302,7 @@ pub fn Gesture.strokes_in(self, area: Rect) -> List<Stroke<Id, Data>> {
 pub fn Gesture.finish(self) -> Erasure<Id, Data> {
   claim result.is_made_from(@originals)
   claim identical(result.redraw, @redraw) and identical(result.change.redraw, @redraw)
-  claim result.lists_only_touched(@path, @eraser.radius, @view)
+  claim result.lists_only_touched_in(@path, @eraser.radius, @view)
   claim identical(locked(result.strokes), locked(@originals))
 
   var survivors = List<Stroke<Id, Data>>(), replacements = List<Replacement<Id, Data>>(), kept = 0
