@@ -59,6 +59,7 @@ piece of 7: [(32, 0.5), (64, 1)]
 | `gesture.strokes_in(area)` | Returns what to draw there now, in drawing order. |
 | `gesture.finish()` | Returns the surviving `strokes`, the `redraw` area and the `change`. |
 | `erase(strokes, eraser, path)` | Makes a whole gesture from a list of `(x, y)`. |
+| `Gesture.in_view(strokes, eraser, view)`, `erase_in_view(strokes, eraser, view, path)` | Like `Gesture.new` and `erase`, but nothing is erased from outside the view. |
 | `change.undo(edit strokes)`, `change.apply(edit strokes)` | Undoes or redoes it. Then redraw `change.redraw`. |
 | `change.fit_to(strokes)` | Returns a `change` that fits the page as it is now, and the ids that it `skipped`. |
 | `change.replacements` | Lists each stroke that was replaced and its pieces, for saving or syncing. To save a change itself, keep its other fields too. |
@@ -120,6 +121,41 @@ generic, its type parameters need `Same` too.
 demo/main.stet draws one swipe in each mode:
 
     stet build demo/main.stet -o tmp/demo && tmp/demo > tmp/demo.svg
+
+## Off the canvas
+
+If you keep getting the pen's positions when it's dragged off the canvas, give the eraser a *view*.
+That's an upright rectangle in the strokes' coordinates, which is fixed for the gesture. **While the
+eraser's center is outside the view, it erases nothing.** The edge counts as inside.
+
+```stet
+import ink/eraser { Eraser, Gesture, NoData, Point, Rect, Stroke }
+
+fn main() {
+  points = [0.0, 128.0].map(x => Point { x, y: 20.0, width: 2.0, data: NoData {} })
+  bar = Stroke<Int, NoData>.new(1, points)
+  view = Rect { min_x: 10.0, min_y: 10.0, max_x: 60.0, max_y: 50.0 }
+  var gesture = Gesture<Int, NoData>.in_view([bar], Eraser { mode: :cut, radius: 2.0 }, view)
+
+  // The eraser is dragged along the bar, and out past the view's edge.
+  for x in [30.0, 90.0, 120.0] { _ = gesture.move_to(x, 20.0) }
+  for piece in gesture.finish().strokes { Console.print("{piece.points().map(point => point.x)}") }
+}
+```
+```text
+[0, 27]
+[63, 128]
+```
+
+- **Pass on every position,** even those outside. They aren't errors, and a gesture may begin there.
+  A move erases along the part of its way that's inside, even if both of its ends are outside. It's
+  all still one change, which doesn't remember the view.
+- **Ink outside the view can still go.** While its center is inside, the eraser works as usual, with
+  its whole disc. A whole stroke or a trim may run out of the view, and so may the area to redraw. A
+  crossing out there still stops a trim.
+- **A view may have no width or no height.** It's refused with `InvalidView` if a minimum is over its
+  maximum, or if a number is NaN or over 1e12 in size. A bad radius or `crumb_length` is refused
+  first, with `InvalidEraser`. A position that's NaN or over 1e12 in size is refused as usual.
 
 ## On a shared page
 
@@ -243,8 +279,12 @@ widths took 2 s, and across 16,000 passes of shading 6 s.
   lies on a stretch whose ends and points have their ink in that area. A move that returns none
   erases nothing, and no move brings ink back. The gesture's area holds each move's, and its change
   and that change's reverse have the same one.
-- **A refused change or eraser position alters nothing.** `Stroke.new`, `Gesture.new`, `move_to` and
-  `erase` refuse exactly the input that's out of range, or a stroke with no points.
+- **A tap outside the view erases nothing,** and nor does a move whose ends are both past the same
+  edge. Whatever the path, `erase_in_view` only changes a stroke that the eraser could overlap with
+  its center in the view. A move with both ends in the view covers the same ground as with none.
+- **A refused change or eraser position alters nothing.** `Stroke.new`, `Gesture.new`,
+  `Gesture.in_view`, `move_to`, `erase` and `erase_in_view` refuse exactly the input that's out of
+  range, a stroke with no points, or a view with a minimum over its maximum.
 
 ### Where the proofs stop
 
@@ -252,7 +292,8 @@ widths took 2 s, and across 16,000 passes of shading 6 s.
 - They cover calls that return. Some indexes are checked at run time, and the box tree's search isn't
   proved to end.
 - "Overlaps" goes by the package's own formula for the distance from a spot of ink to a swipe, and by
-  the outline that it works out from a stroke's points. Both are only tested.
+  the outline that it works out from a stroke's points. Both are only tested. With a view, "the
+  ground that the eraser covered" goes by the package's own way of cutting a move off at the edges.
 - The claims about a move are about the stretches that a gesture has left of each stroke. That
   `finish` and `strokes_in` return just those as pieces is only tested. So is that the ink between
   two points lies within their bounds, and that an area has no NaN.
@@ -261,6 +302,8 @@ widths took 2 s, and across 16,000 passes of shading 6 s.
 
 - That all the touched ink goes, and that a touched stroke loses no more than its mode takes.
 - Where cuts and crossings fall, a new end's exact numbers, and which pieces are crumbs.
+- Where a move enters and leaves a view, and that one which passes by a corner erases nothing.
+- That a view which holds every position gives exactly the same answers as none.
 - That a stroke's pieces are in order along it, and don't overlap.
 - That a redo doubles no ink, and that no order of undos and redos does.
 - When a fit goes id by id, which ids it skips, why and in what order, and where it puts the strokes.
@@ -268,6 +311,6 @@ widths took 2 s, and across 16,000 passes of shading 6 s.
 - That an area is no larger than it has to be, and what `strokes_in` returns for one.
 
 Those have examples, and are compared on random pages with a slow model that shares no geometry with
-the package (model, redraw, crumbs, history and fit_model, in tests/). The comparison of other kinds
-of point data, such as lists, maps and variants, is only tested too. test/hidden_data.sh checks that
-data with private fields doesn't compile without its line.
+the package (model, redraw, crumbs, history, fit_model and view_model, in tests/). The comparison of
+other kinds of point data, such as lists, maps and variants, is only tested too. test/hidden_data.sh
+checks that data with private fields doesn't compile without its line.
