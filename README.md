@@ -281,7 +281,7 @@ widths took 2 s, and across 16,000 passes of shading 6 s.
   and that change's reverse have the same one.
 - **A tap outside the view erases nothing,** and nor does a move whose ends are both past the same
   edge. Whatever the path, `erase_in_view` only changes a stroke that the eraser could overlap with
-  its center in the view. A move with both ends in the view covers the same ground as with none.
+  its center in the view. Cutting a move off at the edges never shifts an end that's inside.
 - **A refused change or eraser position alters nothing.** `Stroke.new`, `Gesture.new`,
   `Gesture.in_view`, `move_to`, `erase` and `erase_in_view` refuse exactly the input that's out of
   range, a stroke with no points, or a view with a minimum over its maximum.
