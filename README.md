@@ -253,50 +253,57 @@ widths took 2 s, and across 16,000 passes of shading 6 s.
 
 ## What's proved
 
-- **Locked and untouched strokes come back identical,** and in the same order. A change lists a
-  stroke only if it's unlocked, and some spot of its ink overlaps the ground that the eraser covered.
-- **Each stroke that's listed is replaced,** in its own place, by pieces that have its id. A piece's
-  inner points are a run of the stroke's own. Each end is one of the stroke's points, or has a place,
-  width and pressure within those of two neighboring points, and their data blended.
+The proofs are about what erasing, undoing and fitting must leave alone. That the eraser takes the
+right ink is only tested.
+
+Erasing:
+- **Locked and untouched strokes come back identical,** and in the same order. A stroke only changes
+  if it's unlocked, and its ink overlaps the ground that the eraser covered.
+- **A stroke that changes is replaced, in its own place, by pieces that have its id.** A piece's inner
+  points are a run of the stroke's own. Each end is one of the stroke's points, or is made from two
+  neighboring ones: its x, y, width and pressure lie between theirs, and its data is their blend.
+- **What a move erases, crumbs included, is inside the area that it returns.** A move that returns
+  none erases nothing, and no move brings ink back. The gesture's area holds each move's, and its
+  change and that change's reverse have the same area.
+- **A tap outside the view erases nothing,** and nor does a move whose ends are both past the same
+  edge. A move that's cut off at an edge keeps any end that's inside. Whatever the path,
+  `erase_in_view` only changes a stroke that the eraser could reach from somewhere in the view.
+- **Bad input is refused, and nothing else is.** That means a stroke with no points, a number that's
+  NaN or out of range, or a view with a minimum over its maximum. A refused position alters nothing.
+
+A plain undo or redo:
 - **A gesture's change is accepted by the strokes that it was made for.** Applying it gives exactly
   the survivors, undoing it gives exactly the originals, and redoing it gives the survivors again.
-- **An undo or a redo overwrites no later work.** It's refused exactly in the cases above, where
-  strokes are compared by their id, lock and points. Every stroke but those that it lists is kept as
-  it is then, in order.
-- **An undo doubles no stroke,** whatever the list has become. If it's accepted, each id that the
-  gesture changed has as many strokes as it had before the gesture, and any other keeps its number.
+- **An undo or a redo overwrites no later work.** It's refused in just the cases that "Using it" lists
+  for `StaleChange`, and then alters nothing. A stroke counts as edited if its id, lock or points
+  differ. Every stroke that the change doesn't replace stays as it is, in order.
+- **An undo leaves each id with the right number of strokes,** whatever the page has become. If it's
+  accepted, an id that the gesture changed has as many as before the gesture. Any other keeps its
+  number.
+
+Fitting:
 - **A page accepts the change that was fitted to it,** and undoing that gives the page back exactly.
-  It has the original's area, or none if it's empty.
-- **A fit overwrites no later work.** Each replacement that it makes is one of the original's, on
-  strokes that are unedited. The strokes whose ids it skips, or that the change doesn't list, stay
-  identical and in order.
-- **A fit doubles no stroke.** For a gesture's change, a fitted one or the reverse of either, an id
-  that it lists and the fit doesn't skip ends up with as many strokes as that change left it. Any
-  other keeps its number.
-- **Under strokes that were drawn on top, a fit skips nothing,** and makes the same replacements in
-  the same places. So a gesture's fitted undo gives exactly the originals, under those strokes.
-- **What a move erases is inside the area that it returns.** Each spot that goes, even in a crumb,
-  lies on a stretch whose ends and points have their ink in that area. A move that returns none
-  erases nothing, and no move brings ink back. The gesture's area holds each move's, and its change
-  and that change's reverse have the same one.
-- **A tap outside the view erases nothing,** and nor does a move whose ends are both past the same
-  edge. Whatever the path, `erase_in_view` only changes a stroke that the eraser could overlap with
-  its center in the view. Cutting a move off at the edges never shifts an end that's inside.
-- **A refused change or eraser position alters nothing.** `Stroke.new`, `Gesture.new`,
-  `Gesture.in_view`, `move_to`, `erase` and `erase_in_view` refuse exactly the input that's out of
-  range, a stroke with no points, or a view with a minimum over its maximum.
+  The fitted change has the original's area, or none if it's empty.
+- **A fit overwrites no later work.** It only makes the original's replacements, on strokes that are
+  unedited. The strokes whose ids it skips, or that the change doesn't list, stay identical and in
+  order.
+- **A fit leaves each id with the right number of strokes.** An id that goes ahead ends up with as
+  many as the original change would have left it, and any other keeps its number. That's so for a
+  gesture's change, a fitted one and the reverse of either.
+- **If strokes with new ids have only been drawn on top, a fit skips nothing,** and makes the same
+  replacements in the same places. So a gesture's fitted undo gives exactly the originals, under
+  those strokes.
 
 ### Where the proofs stop
 
-- They're checked for Int ids, with no point data and with a record of two floats (proved.stet).
-- They cover calls that return. Some indexes are checked at run time, and the box tree's search isn't
-  proved to end.
-- "Overlaps" goes by the package's own formula for the distance from a spot of ink to a swipe, and by
-  the outline that it works out from a stroke's points. Both are only tested. With a view, "the
-  ground that the eraser covered" goes by the package's own way of cutting a move off at the edges.
-- The claims about a move are about the stretches that a gesture has left of each stroke. That
-  `finish` and `strokes_in` return just those as pieces is only tested. So is that the ink between
-  two points lies within their bounds, and that an area has no NaN.
+- They're checked for Int ids, with point data that's a record of two floats (proved.stet). Only some
+  are also checked for `NoData`. Other types run the same code, but aren't proved.
+- They cover calls that return, so they don't rule out a panic or a search that never ends.
+- They trust the package's own geometry, which is only tested. That means where a stroke's ink lies,
+  the rectangle around it, its distance from a swipe, and the part of a move that's inside a view.
+  That an area has no NaN is only tested too.
+- The rules about a move go by the gesture's own record of what's left of each stroke. That `finish`
+  and `strokes_in` return just those parts as pieces is only tested.
 
 ## What's only tested
 
@@ -307,7 +314,8 @@ widths took 2 s, and across 16,000 passes of shading 6 s.
 - That a stroke's pieces are in order along it, and don't overlap.
 - That a redo doubles no ink, and that no order of undos and redos does.
 - When a fit goes id by id, which ids it skips, why and in what order, and where it puts the strokes.
-- That a fit never panics, and that no order of fitted changes doubles ink.
+- That a fit never panics, and that it doubles no ink, alone or in any order of fitted changes. The
+  proof only counts each id's strokes.
 - That an area is no larger than it has to be, and what `strokes_in` returns for one.
 
 Those have examples, and are compared on random pages with a slow model that shares no geometry with
