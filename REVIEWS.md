@@ -78,3 +78,64 @@ These are as README.md or NOTES.md says, but could hurt a user.
   when I undo, 2 comes back above 4.
 - **A trim through dense drawings is slow.** One swipe across 1,000 nested circles of 200 segments
   took 8 s, though none of them overlap. README.md only warns of segments that do.
+
+## 2027-01-09, at d30de1e
+
+### What I tried
+I looked where the review above didn't, and didn't retry its bugs, since the code is the same.
+- Trims of ink as a device gives it: pens that tremble as they slow down, and a mouse's pixel steps.
+- 40,000 random cuts and trims, each repeated with the strokes reversed, subdivided and with doubled
+  points, the page turned, and the path resampled. Off the grid they all agreed. On it, 8 differed.
+  The six that I looked at were exact ties with a limit, such as a piece just as long as a crumb.
+- A separate program with Uuid ids, which saved a page and a change as JSON and undid it, used
+  recursive point data, and erased one page in four tasks at once. That all worked, and it released.
+- The project's tests as JavaScript and as Wasm, which pass.
+- Times for long strokes, wide pens, grazed pauses, and a long straight line on a full page.
+
+None of the three bugs loses ink. Each leaves some that should go.
+
+### Bugs, worst first
+Widths and the eraser's radius are 2, unless others are given.
+
+**1. A trim of a lone line leaves a dot at its end, if the pen trembled as it slowed down.**
+- Input: one stroke, with (0, 0), (98.1, 0), (98.1, 0.1), then ten times (100, 0), (100.2, 0),
+  (100.2, 0.2), (100, 0.2), and last (100, 0). Trim by a tap at (50, 0).
+- Right: it all goes, since nothing crosses it. Its only loops are in the pause, whose size is under
+  0.3, and README.md says that those aren't crossings.
+- Seen: a piece of 43 points stays, from (98.1, 0) to the end. It does if the stroke is reversed too.
+  Without the step of 0.1, or without the pause, it all goes.
+- This is common, and needs no pause. Take x = 100 (10t³ - 15t⁴ + 6t⁵) and y = 0, at 241 even steps
+  of t from 0 to 1, and add normal noise to both. With a standard deviation of 0.1, 95 of 300 lines
+  left a dot at an end. With 0.2, 286 of 295 did. None of those had a loop as large as its width.
+
+**2. A trim stops up to a width short of a T, if the bar isn't smooth.**
+- Input: with widths of 10, a bar (0, 0), (91, 0), (91, 1), (200, 1), as a mouse draws it, and a stem
+  from (100, -50) to (100, 1). Trim by a tap at (10, 0).
+- Right: the bar is left from (100, 1), where the stem ends on its center line. NOTES.md says that
+  trimming stops at the spot nearest to the end.
+- Seen: it's left from (91, 1), so a stub sticks out past the stem, and it takes a second tap to
+  remove it. A tap at (190, 1) stops at x = 100, as it should.
+- A pen does it too. Take widths of 20, a bar along y = 0 with a point every 0.5 and normal noise of
+  0.2, and a stem that ends at (100, 5). Half of 200 trims stopped over 12 short, and the worst 19.
+
+**3. A cut misses a very long segment that comes late in a long stroke.** This is unlikely input, but
+it's within README.md's limits, including the one on the radius.
+- Input: a stroke with (i / 1000, 0) for i = 0 to 99,999, and then (1e12, 0). Cut by a swipe from
+  (200, -10) to (200, 10).
+- Right: x = 197 to 203 goes, by NOTES.md's rule 1. It does if only two points come before the last.
+- Seen: nothing goes. The stroke becomes two pieces that meet at x = 201.86, under the eraser. With
+  10,000 points (i / 100, 0), a swipe at x = 205 cuts 201.85 to 207.31, and not 202 to 208.
+
+### For the owner to decide
+These don't contradict README.md or NOTES.md, but could hurt a user.
+- **On a shared page, any cut of a stroke blocks my undo of another part of it.** On a line from
+  x = 0 to 1000, I cut out 100 to 400, and then you tap at 900. My fitted undo brings nothing back,
+  and reports `:edited`. If your tap lands first, my erasure is skipped in the same way.
+- **A closed shape's seam stops a trim, though nobody can see it.** Draw a circle of radius 50 from
+  (50, 0), and a line down x = 0. A tap on the left half removes that half, but one on the right half
+  removes only a quarter.
+- **A trim along a long slanted segment is slow on a full page.** Take 40,000 strokes of 25 points,
+  and a line of two points along the diagonal, which crosses 200 of them. A drag along it in 1,000
+  moves took 7 s, against 0.02 s if the same line has 1,001 points.
+- **README.md's 8 ms for a move on a million-point stroke isn't the worst case.** Cutting along a
+  straight one from its end took 58 ms a move, nearly all of it in `strokes_in`.
