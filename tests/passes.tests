@@ -1,7 +1,7 @@
 // Checks that an end stops a trim once on each pass that a stroke makes by it.
 import eraser { Eraser, erase }
-import random
-import ./drawing { Line, described, line }
+import random { Rng }
+import ./drawing { Line, described, line, point }
 
 const trim = Eraser { mode: :trim, radius: 2.0 }
 
@@ -38,4 +38,33 @@ test "a 6 stops a trim only if its loop leaves the pass that its end is a part o
 
   small = line("6", [(0.0, 0.0), (0.0, 33.0), (3.0, 33.0), (3.0, 30.0), (1.5, 30.0)])
   expect tapped([small], 0.0, 0.0) == ""
+}
+
+// A line that starts and stops slowly. Its pen trembles by up to 0.15 of its width along and across
+// it, and may thin toward the ends.
+fn trembling_line(edit rng: Rng, width: F64) -> Line {
+  (length, heading) = (width * (1.0 + 50.0 * rng.float()), 7.0 * rng.float())
+  (steps, pause) = (1 + rng.below(200), rng.below(40))
+  (tremble, thinning) = (0.3 * width * rng.float(), if rng.chance(0.5) { rng.float() } else { 0.0 })
+  points = List.filled_by(steps + 2 * pause + 1, step => {
+    t = (F64(step - pause) / F64(steps)).clamp(0.0, 1.0)
+    along = length * eased(t) + tremble * (rng.float() - 0.5)
+    across = tremble * (rng.float() - 0.5)
+    point(
+      along * heading.cos() - across * heading.sin(),
+      along * heading.sin() + across * heading.cos(),
+      width * (1.0 - thinning * (2.0 * t - 1.0).powi(8)),
+    )
+  })
+
+  Line.new("a", points)
+}
+
+test "a trim takes all of a lone line, however its pen trembled as it started or stopped" (
+  seed: Int,
+) {
+  var rng = random.new(seed)
+  lone = trembling_line(edit rng, each(0.5, 2.0, 20.0))
+  at = lone.points()[rng.below(lone.points().size)]
+  expect erase([lone], Eraser { ..trim, crumb_length: 0.0 }, [(at.x, at.y)]).strokes.is_empty()
 }
