@@ -68,3 +68,34 @@ test "a trim takes all of a lone line, however its pen trembled as it started or
   at = lone.points()[rng.below(lone.points().size)]
   expect erase([lone], Eraser { ..trim, crumb_length: 0.0 }, [(at.x, at.y)]).strokes.is_empty()
 }
+
+test "a trim runs past a step in a bar, and stops at the stem of a T" {
+  bar = line("bar", [(0.0, 0.0), (91.0, 0.0), (91.0, 1.0), (200.0, 1.0)], width: 10.0)
+  stem = line("stem", [(100.0, -50.0), (100.0, 1.0)], width: 10.0)
+  expect tapped([bar, stem], 10.0, 0.0) == "bar 100,1 200,1; stem 100,-50 100,1"
+  expect tapped([bar, stem], 190.0, 1.0) == "bar 0,0 91,0 91,1 100,1; stem 100,-50 100,1"
+}
+
+// Its bend is the given way to the right of x = 50.
+fn hairpin(reach: F64) -> Line {
+  line("a", [(0.0, 0.0), (50.0 + reach, 0.0), (50.0 + reach, 3.0), (0.0, 3.0)])
+}
+
+test "a dot stops a trim on each pass that touches it" {
+  page = [hairpin(50.0), line("dot", [(50.0, 1.25)])]
+  expect tapped(page, 100.0, 1.5) == "a 0,0 50,0; a 50,3 0,3; dot 50,1.25"
+}
+
+test "a pass goes on while it's no further than the two widths" {
+  dot = line("dot", [(50.0, 1.0)])
+  within = line("a", [(0.0, 0.0), (52.0, 0.0), (54.0, 1.0), (52.0, 2.5), (0.0, 2.5)])
+  beyond = line("a", [(0.0, 0.0), (52.0, 0.0), (54.001, 1.0), (52.0, 2.5), (0.0, 2.5)])
+  expect tapped([within, dot], 0.0, 4.5) == "a 0,0 50,0; dot 50,1"
+  expect tapped([beyond, dot], 0.0, 4.5) == "a 0,0 52,0 54.001,1 52,2.5 50,2.5; dot 50,1"
+}
+
+test "each of a pass's equally near spots stops a trim" {
+  page = [hairpin(2.0), line("dot", [(50.0, 1.5)])]
+  expect tapped(page, 0.0, -2.0) == "a 50,0 52,0 52,3 0,3; dot 50,1.5"
+  expect tapped(page, 0.0, 5.0) == "a 0,0 52,0 52,3 50,3; dot 50,1.5"
+}
