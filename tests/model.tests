@@ -255,23 +255,54 @@ fn meetings(stroke: Traced, other: Traced) -> List<(F64, F64)> {
   }
 
   for end in ends_of(other) {
-    var was_closing = false
-    for (a, b) in segments(stroke) {
-      // The squared distance to the end is a parabola, with these slopes at a and b.
-      at_a = (a.x - end.x) * (b.x - a.x) + (a.y - end.y) * (b.y - a.y)
-      at_b = (b.x - end.x) * (b.x - a.x) + (b.y - end.y) * (b.y - a.y)
-      if (at_a <= 0.0 and at_b >= 0.0) or (at_a > 0.0 and was_closing) {
-        nearest = point_at(stroke, a.data.position + max(at_a / (at_a - at_b), 0.0))
-        if is_resting(end, stroke, nearest) {
-          found.push((nearest.data.position, end.data.position))
-        }
+    for pass in passes(stroke, end) {
+      is_own = other.id == stroke.id and pass.has(end)
+      if is_own or not is_touching(stroke, pass, end) { continue }
+      for spot in nearest_spots(stroke, pass, end) {
+        found.push((spot.data.position, end.data.position))
       }
-
-      was_closing = at_b < 0.0
     }
   }
 
   found
+}
+
+// Splits a stroke at each point that's too far from an end, which then belongs to both parts. No
+// pass runs through such a point, and a straight line can't leave a circle and come back.
+fn passes(stroke: Traced, end: Point<Place>) -> List<List<Point<Place>>> {
+  var found = List<List<Point<Place>>>(), pass = List<Point<Place>>()
+  for point in stroke.points() {
+    pass.push(point)
+    if distance(point, end) > greatest_width(stroke) + end.width {
+      found.push(pass)
+      pass = [point]
+    }
+  }
+
+  found + [pass]
+}
+
+fn is_touching(stroke: Traced, pass: [Point<Place>], end: Point<Place>) -> Bool {
+  tap = Scene { strokes: [], path: [(end.x, end.y)], radius: end.width / 2.0 }
+  nearest_spots(stroke, pass, end).any(spot => gap(spot, tap) <= 1e-12) or pass[1..].any(point => {
+    least_gap_between(stroke, point.data.position - 1.0, point.data.position, tap) <= 1e-12
+  })
+}
+
+fn nearest_spots(stroke: Traced, pass: [Point<Place>], end: Point<Place>) -> List<Point<Place>> {
+  var found = copy pass
+  for index in 1..pass.size {
+    // The squared distance to the end is a parabola, with these slopes at a and b.
+    (a, b) = (pass[index - 1], pass[index])
+    at_a = (a.x - end.x) * (b.x - a.x) + (a.y - end.y) * (b.y - a.y)
+    at_b = (b.x - end.x) * (b.x - a.x) + (b.y - end.y) * (b.y - a.y)
+    if at_a < 0.0 < at_b {
+      found.push(point_at(stroke, a.data.position + at_a / (at_a - at_b)))
+    }
+  }
+
+  least = found.map(spot => distance(spot, end)).min() else panic("a pass has a point")
+  found.filter(spot => distance(spot, end) <= least + 1e-13)
 }
 
 fn greatest_width(stroke: Traced) -> F64 {
@@ -290,21 +321,6 @@ fn ends_of(stroke: Traced) -> List<Point<Place>> {
     }
 
     [inward[0], cap].list()
-  })
-}
-
-// Whether an end's ink touches a stroke's, around the spot that's nearest to it.
-fn is_resting(end: Point<Place>, stroke: Traced, nearest: Point<Place>) -> Bool {
-  reach = (greatest_width(stroke) + end.width) / 2.0
-  if distance(end, nearest) > reach + 1e-12 { return false }
-
-  middle = distance_to(stroke, nearest.data.position)
-  segments(stroke).any(((a, b)) => {
-    (start, length) = (distance_to(stroke, a.data.position), distance(a, b))
-    low = a.data.position + max((middle - reach - start) / length, 0.0)
-    high = a.data.position + min((middle + reach - start) / length, 1.0)
-    tap = Scene { strokes: [], path: [(end.x, end.y)], radius: end.width / 2.0 }
-    low <= high and least_gap_between(stroke, low, high, tap) <= 1e-12
   })
 }
 

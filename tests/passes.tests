@@ -99,3 +99,25 @@ test "each of a pass's equally near spots stops a trim" {
   expect tapped(page, 0.0, -2.0) == "a 50,0 52,0 52,3 0,3; dot 50,1.5"
   expect tapped(page, 0.0, 5.0) == "a 0,0 52,0 52,3 50,3; dot 50,1.5"
 }
+
+test "a trim stops at the spot nearest to a T's stem, however uneven the bar is" (seed: Int) {
+  var rng = random.new(seed)
+  (tremble, is_mouse) = (rng.float(), rng.chance(0.5))
+  corners = List.filled_by(401, step => {
+    y = 2.0 * tremble * rng.float()
+    (F64(step) / 2.0 + tremble * rng.float(), if is_mouse { y.round() } else { y })
+  })
+
+  (x, y) = (90.0 + 20.0 * rng.float(), -15.0 * rng.float())
+  page = [line("bar", corners, width: 20.0), line("stem", [(x, -90.0), (x, y)], width: 20.0)]
+  tap = each(10.0, 190.0)
+  [piece, _] = erase(page, trim, [(tap, 0.0)]).strokes else panic("both strokes are left")
+  end = piece.points()[if tap < x { 0 } else { piece.points().size - 1 }]
+  for index in 1..corners.size {
+    ((x1, y1), (x2, y2)) = (corners[index - 1], corners[index])
+    for t in [0.0, 0.25, 0.5, 0.75] {
+      distance = (x1 + t * (x2 - x1) - x).hypot(y1 + t * (y2 - y1) - y)
+      expect (end.x - x).hypot(end.y - y) <= distance + 1e-9
+    }
+  }
+}
