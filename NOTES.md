@@ -25,6 +25,10 @@ None.
 11. The eraser erases nothing while its center is outside the view.
 12. With no view, or one that holds all of the gesture's positions, every answer is exactly the same,
     and a program that gives no view needs no edit.
+13. A trim runs on to the nearest crossing on each side, and no further, whichever way the strokes
+    were drawn.
+14. A trim takes all of a lone line, even if my pen trembled by a small part of its width as it
+    started or stopped.
 
 ## Other rules
 - Touching goes by the ink, and not by the line through its points. A graze of a thick stroke's edge
@@ -48,9 +52,8 @@ None.
 - A stroke's own loop is a crossing only if it's longer than twice the stroke's greatest width, and
   its size, as README.md defines that, is more than that width.
 - Strokes that run along each other don't cross.
-- A stroke's end, or a dot, rests on a stroke if their inks touch. Trimming then stops at the spot
-  nearest to it. If the last points are hidden under a wider one, as when a pen thins as it's
-  lifted, that one counts as the end too.
+- A stroke's ends are its first and last points. If the last points are hidden under a wider one, as
+  when a pen thins as it's lifted, that one counts as an end too.
 - A change doesn't grow with the unrelated strokes on the page. It knows an unrelated neighbor only
   by its id, so it can't tell two pieces of such a stroke apart.
 - A plain undo is refused if it would put a piece between other pieces of its stroke than before,

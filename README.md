@@ -73,6 +73,15 @@ piece of 7: [(32, 0.5), (64, 1)]
 - **A crossing** is where center lines cross, or where a stroke's end rests on the ink, as in a T.
   A bend that only touches, as in a K, isn't one, so a trim runs past it. Nor is a loop whose size is
   no more than its stroke's greatest width.
+- **An end or a dot rests once on each pass.** A stroke makes one *pass* by an end for as long as its
+  center line stays within a distance of that point. The distance is the stroke's greatest width plus
+  the end's width, and exactly that far counts as within. If their inks touch in a pass, a trim stops
+  at the spot of that pass that's nearest to the end, or at each of several that are equally near.
+  A stroke's own end doesn't rest on the pass that it's a part of.
+
+  No rule can always tell a tremble from a real turn, and this one takes any turn within that
+  distance for a tremble. So a very small 6 doesn't stop a trim, and a tight hairpin around a dot
+  only stops one on its nearer side.
 - **Ink** is taken to be straight between points, with round ends, and `width` is the width as it's
   drawn. If you smooth or antialias it, pad the area with `area.grown(margin)`.
 - **A plain undo or redo keeps later edits to other strokes,** and accepts strokes that were saved and

@@ -1,7 +1,7 @@
 // Finds where other ink meets a stroke, which is where trimming stops.
+import ./passes { own_pass, reach, resting_places }
 import ./rect { Rect }
-import ./shape { Disc, Shape, Span, Vec, locate }
-import ./sweep { Sweep }
+import ./shape { Shape, Span, Vec, locate }
 
 // Rounding can move a crossing by this fraction of a segment. Without an allowance, one that's at
 // the joint of two segments could fall just outside both.
@@ -47,7 +47,12 @@ pub fn loops_on(shape: Shape, index: Int) -> List<F64> {
 }
 
 // A place where two strokes meet, as a position on each.
-data Meeting { position: F64, other_position: F64 }
+data Meeting {
+  position: F64,
+  other_position: F64,
+  // If it's an end that rests here, the pass of the other stroke that the end is a part of.
+  own_pass: Span? = none,
+}
 
 // Returns the places where another stroke meets one segment of this one: where their center lines
 // cross, and where one of the other's ends rests on it. It may skip any stretch of the other that
@@ -63,67 +68,20 @@ fn meetings(shape: Shape, index: Int, other: Shape, is_wanted: fn(Span) -> Bool)
   }
 
   for other_position in other.ends {
+    end = other.disc_at(other_position)
+    if not end.bounds().overlaps(meeting_area(shape, index)) { continue }
     if not is_wanted(Span { start: other_position, end: other_position }) { continue }
-    t = resting_place(shape, index, other.disc_at(other_position)) else continue
-    found.push(Meeting { position: F64(index) + t, other_position })
+    t = resting_places(shape, end).get(index) else continue
+    pass = own_pass(other, other_position)
+    found.push(Meeting { position: F64(index) + t, other_position, own_pass: pass })
   }
 
   found
 }
 
-// If a stroke's end touches this one's ink and is nearest to it on this segment, returns how far
-// along the segment that is.
-//
-// The stem of a hand-drawn T seldom reaches the bar's center line, and an end that was trimmed may
-// stop just short of it once it's been rounded and saved.
-fn resting_place(shape: Shape, index: Int, end: Disc) -> F64? {
-  (first, second) = shape.segment(index)
-  along = try projection(first.center, second.center, end.center)
-  if along < 0.0 { return none }
-  t = min(along, 1.0)
-  nearest = first.mix(second, t)
-  distance = (end.center - nearest.center).length() - end.radius - rounding(shape)
-  if distance > shape.greatest_radius { return none }
-  if along > 1.0 and comes_nearer(shape, index + 1, end.center) { return none }
-  if distance <= nearest.radius or touches_near(shape, F64(index) + t, end) { t } else { none }
-}
-
-// Whether an end touches the ink around a position, which may be wider than it is at that spot.
-fn touches_near(shape: Shape, position: F64, end: Disc) -> Bool {
-  reach = shape.greatest_radius + end.radius
-  Sweep { start: end.center, end: end.center, radius: end.radius }.touches(shape).any(touch => {
-    shape.length_of(Span { start: position, end: touch.start }) <= reach
-      and shape.length_of(Span { start: touch.end, end: position }) <= reach
-  })
-}
-
-// Whether the stroke's next movement, from the start of a segment, takes it toward a point.
-fn comes_nearer(shape: Shape, start: Int, point: Vec) -> Bool {
-  for index in start..shape.segment_count() {
-    (first, second) = shape.segment(index)
-    if projection(first.center, second.center, point) is some(along) { return along >= 0.0 }
-  }
-
-  false
-}
-
-// Returns how far along the line from a to b a point lies, or none if they're the same.
-fn projection(a: Vec, b: Vec, point: Vec) -> F64? {
-  length_squared = (b - a).length_squared()
-  if length_squared > 0.0 { (point - a).dot(b - a) / length_squared } else { none }
-}
-
 // Returns a rectangle that any stroke overlaps if it meets one segment of this one.
 pub fn meeting_area(shape: Shape, index: Int) -> Rect {
-  segment_bounds(shape, index).grown(shape.greatest_radius + rounding(shape))
-}
-
-// How far from a stroke rounding can leave an end that was cut where it crossed. That grows with
-// the stroke's size, and with its distance from the origin.
-fn rounding(shape: Shape) -> F64 {
-  box = shape.bounds
-  size = max(box.max_x - box.min_x, box.max_y - box.min_y)
-  slack * size + 8.0 * F64.epsilon() * max(box.min_x.abs(), box.min_y.abs())
+  segment_bounds(shape, index).grown(reach(shape, 0.0))
 }
 
 fn segment_bounds(shape: Shape, index: Int) -> Rect {
@@ -134,6 +92,7 @@ fn segment_bounds(shape: Shape, index: Int) -> Rect {
 // Whether a stroke's meeting with itself closes a real loop. Each segment meets its neighbors, and
 // a pen that jitters makes loops too small to see.
 fn Meeting.closes_loop(self, shape: Shape) -> Bool {
+  if @own_pass is some(pass) and pass.start <= @position <= pass.end { return false }
   span = Span { start: min(@position, @other_position), end: max(@position, @other_position) }
   shape.length_of(span) > 4.0 * shape.greatest_radius and outgrows_pen(shape, span)
 }

@@ -14,6 +14,14 @@ const block_length = 32
 
 pub type Vec = Vec2<F64>
 
+// Returns the fraction of the way from a to b that's nearest to a point, or none if they're the
+// same.
+pub fn fraction_nearest(a: Vec, b: Vec, point: Vec) -> F64? {
+  length_squared = (b - a).length_squared()
+  if length_squared == 0.0 { return none }
+  ((point - a).dot(b - a) / length_squared).clamp(0.0, 1.0)
+}
+
 // The ink at one spot on a stroke.
 pub data Disc { center: Vec, radius: F64 }
 
@@ -146,6 +154,12 @@ pub fn Shape.segments_where(self, is_wanted: fn(Rect, Span) -> Bool) -> List<Int
   }
 
   indexes
+}
+
+// How far a few roundings can move a spot on the stroke. Lengths that differ by no more than this
+// count as equal.
+pub fn Shape.precision(self) -> F64 {
+  8.0 * F64.epsilon() * max(max(-@bounds.min_x, @bounds.max_x), max(-@bounds.min_y, @bounds.max_y))
 }
 
 // A dot counts as one segment, from its only point to itself.

@@ -1,0 +1,104 @@
+// Finds where a stroke's end, or a dot, rests on a stroke, as the stem of a T does on its bar.
+//
+// A stroke makes one *pass* by an end for as long as its center line stays near it. An end rests
+// just once on each pass that it touches, so a wobble in that pass isn't a place to stop.
+import ./shape { Disc, Shape, Span, Vec, fraction_nearest, locate }
+
+// The spot on one segment that's nearest to an end, as a fraction of that segment.
+data Approach { index: Int, t: F64, distance: F64 }
+
+// Returns the fraction at which an end rests on each segment that it does.
+pub fn resting_places(shape: Shape, end: Disc) -> Map<Int, F64> {
+  limit = pass_limit(shape, end)
+  area = Disc { ..end, radius: limit }.bounds()
+  segments = shape.segments_near(box => box.overlaps(area))
+  var places = Map<Int, F64>(), start = 0
+  for at, index in segments {
+    // A straight segment can't leave and come back, so a pass only ends at a point that's outside.
+    if at + 1 < segments.size and is_within(shape.segment(index).1.center, end, limit) { continue }
+    pass = segments[start..=at]
+    if pass.any(segment => touches(shape, segment, end)) {
+      for nearest in nearest_spots(shape, pass, end.center) { places[nearest.index] = nearest.t }
+    }
+
+    start = at + 1
+  }
+
+  places
+}
+
+// Returns the segments of the pass that one of a stroke's own ends is a part of.
+pub fn own_pass(shape: Shape, position: F64) -> Span {
+  end = shape.disc_at(position)
+  limit = pass_limit(shape, end)
+  var first = locate(position).0, last = first
+  while first > 0 and is_within(shape.disc_at(F64(first)).center, end, limit) { first -= 1 }
+  while last < shape.segment_count() and is_within(shape.disc_at(F64(last)).center, end, limit) {
+    last += 1
+  }
+
+  Span { start: F64(first), end: F64(last) }
+}
+
+// How far a stroke's center line can be from an end's center, if their inks are to touch.
+//
+// The stem of a hand-drawn T seldom reaches the bar's center line, and an end that was trimmed may
+// stop just short of it once it's been rounded and saved.
+pub fn reach(shape: Shape, end_radius: F64) -> F64 {
+  shape.greatest_radius + end_radius + rounding(shape)
+}
+
+// How far a pass can go from an end. It holds all that touches, even where the pens have no width.
+fn pass_limit(shape: Shape, end: Disc) -> F64 {
+  max(2.0 * (shape.greatest_radius + end.radius) + shape.precision(), reach(shape, end.radius))
+}
+
+fn is_within(point: Vec, end: Disc, limit: F64) -> Bool { (point - end.center).length() <= limit }
+
+// How far from a stroke rounding can leave an end that was cut where it crossed. That grows with
+// the stroke's size, and with its distance from the origin.
+fn rounding(shape: Shape) -> F64 {
+  box = shape.bounds
+  1e-9 * max(box.max_x - box.min_x, box.max_y - box.min_y) + shape.precision()
+}
+
+// Whether an end's ink touches one segment's.
+fn touches(shape: Shape, index: Int, end: Disc) -> Bool {
+  (first, second) = shape.segment(index)
+  disc = first.mix(second, fraction_of_least_gap(first, second, end.center))
+  (end.center - disc.center).length() <= disc.radius + end.radius + rounding(shape)
+}
+
+// Where the ink tapers, its edge is nearest to a point on the wider side of the nearest center.
+fn fraction_of_least_gap(first: Disc, second: Disc, point: Vec) -> F64 {
+  (course, offset) = (second.center - first.center, point - first.center)
+  growth = second.radius - first.radius
+  edge_squared = course.length_squared() - growth * growth
+  if edge_squared <= 0.0 {
+    return if growth > 0.0 { 1.0 } else { 0.0 }
+  }
+
+  shift = growth * course.cross(offset).abs() / edge_squared.sqrt()
+  ((course.dot(offset) + shift) / course.length_squared()).clamp(0.0, 1.0)
+}
+
+// Returns the spots of a pass that are nearest to a point. One that's at a joint is listed for the
+// segment on each side.
+fn nearest_spots(shape: Shape, pass: [Int], point: Vec) -> List<Approach> {
+  approaches = pass.filter_map(index => {
+    (first, second) = shape.segment(index)
+    t = try fraction_nearest(first.center, second.center, point)
+    Approach { index, t, distance: (point - first.center.mix(second.center, t)).length() }
+  })
+
+  least = approaches.map(approach => approach.distance).min() else return []
+  var nearest = List<Approach>()
+  for at, approach in approaches {
+    // A joint that's right beside the nearest spot could pass for a tie.
+    is_beside = (approach.t == 0.0 and approaches.get(at - 1) is some(before) and before.t < 1.0)
+      or (approach.t == 1.0 and approaches.get(at + 1) is some(after) and after.t > 0.0)
+    if approach.distance <= least + shape.precision() and not is_beside { nearest.push(approach) }
+  }
+
+  nearest
+}
