@@ -253,8 +253,11 @@ points in one stroke, an average move took 8 ms and a swipe 100 ms in the slowes
 moves include fetching the pieces to draw.
 
 bench/deadlines.stet checks that two jobs take under 0.1 s. A trim past a pause of 4,000 points took
-about 10 ms, and an undo that brings back 40,000 strokes about 5 ms. It allows 0.25 s to fit and apply
+about 1 ms, and an undo that brings back 40,000 strokes about 5 ms. It allows 0.25 s to fit and apply
 an undo that puts 40,000 strokes back between 40,000 others, which took about 50 ms.
+
+bench/pauses.stet allows 1 s for a trim past a pause of 32,000 points, whether a dot, an end or another
+pause lies near it. That took about 0.1 s.
 
 A trim's search for crossings can take quadratic time where many segments overlap, except in a pause
 whose size is within the pen's width. Trimming past 32,000 points that trembled as they drifted a few

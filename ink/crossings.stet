@@ -2,6 +2,7 @@
 import ./passes { own_pass, reach, resting_places }
 import ./rect { Rect }
 import ./shape { Shape, Span, Vec, locate }
+import ./sweep { Sweep }
 
 // Rounding can move a crossing by this fraction of a segment. Without an allowance, one that's at
 // the joint of two segments could fall just outside both.
@@ -30,18 +31,27 @@ pub fn trimmed(touch: Span, stretch: Span, crossings_on: fn(Int) -> List<F64>) -
   gone
 }
 
+// What a search along one stroke has found out about another, or about itself. To work that out
+// again for each segment of a pause would take quadratic time.
+pub type Neighbor { rests: [Rest?; 4] = [none; 4] }
+
+// Where one of a neighbor's ends rests, and the pass of its own stroke that it's a part of.
+data Rest { places: Map<Int, F64>, own_pass: Span }
+
+pub fn Neighbor.new() -> Neighbor { Neighbor {} }
+
 // Returns the positions at which another stroke crosses one segment of this one.
-pub fn crossings_with(shape: Shape, index: Int, other: Shape) -> List<F64> {
-  meetings(shape, index, other, _ => true).map(meeting => meeting.position)
+pub fn Neighbor.crossings_with(edit self, shape: Shape, index: Int, other: Shape) -> List<F64> {
+  @meetings(shape, index, other, _ => true).map(meeting => meeting.position)
 }
 
 // Returns the positions at which a stroke's own loops cross one of its segments.
-pub fn loops_on(shape: Shape, index: Int) -> List<F64> {
+pub fn Neighbor.loops_on(edit self, shape: Shape, index: Int) -> List<F64> {
   // Where a pen trembled, each segment meets many of the others, and to list those meetings would
   // take quadratic time. So skip any stretch that's too small to close a loop with this segment.
   segment = Span { start: F64(index), end: F64(index + 1) }
   is_large = outgrows_pen(shape, segment)
-  meetings(shape, index, shape, stretch => is_large or outgrows_pen(shape, stretch.union(segment)))
+  @meetings(shape, index, shape, stretch => is_large or outgrows_pen(shape, stretch.union(segment)))
     .filter(meeting => meeting.closes_loop(shape))
     .map(meeting => meeting.position)
 }
@@ -57,23 +67,38 @@ data Meeting {
 // Returns the places where another stroke meets one segment of this one: where their center lines
 // cross, and where one of the other's ends rests on it. It may skip any stretch of the other that
 // isn't wanted.
-fn meetings(shape: Shape, index: Int, other: Shape, is_wanted: fn(Span) -> Bool) -> List<Meeting> {
+fn Neighbor.meetings(
+  edit self,
+  shape: Shape,
+  index: Int,
+  other: Shape,
+  is_wanted: fn(Span) -> Bool,
+) -> List<Meeting> {
   (first, second) = shape.segment(index)
-  near = segment_bounds(shape, index)
+  line = Sweep { start: first.center, end: second.center, radius: other.precision() }
   var found = List<Meeting>()
-  for other_index in other.segments_where((box, span) => box.overlaps(near) and is_wanted(span)) {
-    (third, fourth) = other.segment(other_index)
-    (t, u) = intersection(first.center, second.center, third.center, fourth.center) else continue
-    found.push(Meeting { position: F64(index) + t, other_position: F64(other_index) + u })
+  for stretch in other.stretches_where((box, span) => line.may_reach(box) and is_wanted(span)) {
+    (start, after) = stretch.segments()
+    for other_index in start..after {
+      (third, fourth) = other.segment(other_index)
+      (t, u) = intersection(first.center, second.center, third.center, fourth.center) else continue
+      found.push(Meeting { position: F64(index) + t, other_position: F64(other_index) + u })
+    }
   }
 
-  for other_position in other.ends {
+  near = meeting_area(shape, index)
+  for which, other_position in other.ends {
+    if which > 0 and other_position == other.ends[which - 1] { continue }
     end = other.disc_at(other_position)
-    if not end.bounds().overlaps(meeting_area(shape, index)) { continue }
-    if not is_wanted(Span { start: other_position, end: other_position }) { continue }
-    t = resting_places(shape, end).get(index) else continue
-    pass = own_pass(other, other_position)
-    found.push(Meeting { position: F64(index) + t, other_position, own_pass: pass })
+    if not end.bounds().overlaps(near) { continue }
+    if @rests[which] is none {
+      places = resting_places(shape, end)
+      @rests[which] = Rest { places, own_pass: own_pass(other, other_position) }
+    }
+
+    if @rests[which] is some(rest) and rest.places.get(index) is some(t) {
+      found.push(Meeting { position: F64(index) + t, other_position, own_pass: rest.own_pass })
+    }
   }
 
   found

@@ -2,7 +2,7 @@
 import vectors { vec2 }
 import ./box_tree { BoxTree }
 import ./change { Change, Replacement, all_match, size_after, size_before }
-import ./crossings { crossings_with, loops_on, meeting_area, trimmed }
+import ./crossings { Neighbor, meeting_area, trimmed }
 import ./rect { Rect, holds, include }
 import ./shape { Shape, Span, Vec }
 import ./spans { has_ink, joined, split }
@@ -227,7 +227,9 @@ fn Gesture.erase_from(edit self, index: Int, sweep: Sweep) -> Rect? {
   runs = joined(touches, gap => stroke.shape.fits_within(gap, crumb_length))
 
   before: List<Span> = @remains.get(index) else [stroke.shape.extent()]
-  var parts = split(before, runs, (touch, stretch) => @widened(index, touch, stretch))
+  var neighbors = Map<Int, Neighbor>()
+  var parts =
+    split(before, runs, (touch, stretch) => @widened(index, touch, stretch, edit neighbors))
   if parts.lost.is_empty() { return none }
 
   parts.drop_where(span => stroke.shape.fits_within(span, crumb_length))
@@ -248,17 +250,28 @@ fn Gesture.erase_from(edit self, index: Int, sweep: Sweep) -> Rect? {
 }
 
 // Returns the part of an unbroken stretch of ink that goes with a touch.
-fn Gesture.widened(self, index: Int, touch: Span, stretch: Span) -> Span {
+fn Gesture.widened(
+  self,
+  index: Int,
+  touch: Span,
+  stretch: Span,
+  edit neighbors: Map<Int, Neighbor>,
+) -> Span {
   match @eraser.mode {
     :whole => stretch
     :cut => touch
-    :trim => trimmed(touch, stretch, segment => @crossings_on(index, segment))
+    :trim => trimmed(touch, stretch, segment => @crossings_on(index, segment, edit neighbors))
   }
 }
 
 // Returns the positions at which one segment of a stroke is crossed. This goes by the strokes as
 // they were when the gesture began, or a swipe's result would depend on what it reached first.
-fn Gesture.crossings_on(self, index: Int, segment: Int) -> List<F64> {
+fn Gesture.crossings_on(
+  self,
+  index: Int,
+  segment: Int,
+  edit neighbors: Map<Int, Neighbor>,
+) -> List<F64> {
   shape = @originals[index].shape
 
   // A resting pen repeats one point many times. Those segments can't be crossed, and comparing each
@@ -269,10 +282,11 @@ fn Gesture.crossings_on(self, index: Int, segment: Int) -> List<F64> {
   near = meeting_area(shape, segment)
   var positions = List<F64>()
   for other in @tree.find(box => box.overlaps(near)) {
+    edit neighbor = neighbors.get_or_insert(other, Neighbor.new())
     if other == index {
-      positions.append(loops_on(shape, segment))
+      positions.append(neighbor.loops_on(shape, segment))
     } else {
-      positions.append(crossings_with(shape, segment, @originals[other].shape))
+      positions.append(neighbor.crossings_with(shape, segment, @originals[other].shape))
     }
   }
 

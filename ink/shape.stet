@@ -9,7 +9,7 @@ import ./rect { Rect }
 // This many segments share a box in a shape's tree.
 const run_length = 8
 
-// This many centers share a box in its other tree. A short stroke has none of those.
+// This many segments share a box in its other tree. A short stroke has none of those.
 const block_length = 32
 
 pub type Vec = Vec2<F64>
@@ -67,7 +67,8 @@ pub type Shape {
   // The length of the center line up to each disc.
   distances: List<F64>,
   runs: BoxTree,
-  // The bounds of each full block of centers, so that a long pause can be measured quickly.
+  // The bounds of each full block's center line, so that a long pause can be measured or skipped
+  // quickly.
   blocks: BoxTree,
   pub readonly bounds: Rect,
   pub readonly greatest_radius: F64,
@@ -123,9 +124,9 @@ fn run_bounds(discs: [Disc]) -> List<Rect> {
 }
 
 fn block_bounds(discs: [Disc]) -> List<Rect> {
-  List.filled_by(discs.size / block_length, block => {
+  List.filled_by(max(discs.size - 1, 0) / block_length, block => {
     start = block * block_length
-    with_centers(spot(discs[start].center), discs[start..start + block_length])
+    with_centers(spot(discs[start].center), discs[start..=start + block_length])
   })
 }
 
@@ -134,26 +135,28 @@ fn block_bounds(discs: [Disc]) -> List<Rect> {
 pub fn Shape.segments_near(self, may_reach: fn(Rect) -> Bool) -> List<Int> {
   claim every index in result { index < @segment_count() }
 
-  @segments_where((box, _) => may_reach(box))
-}
-
-// Like `segments_near`, but the test is also given the stretch whose ink the rectangle holds. If it
-// refuses one, all the segments there are skipped.
-pub fn Shape.segments_where(self, is_wanted: fn(Rect, Span) -> Bool) -> List<Int> {
-  claim every index in result { index < @segment_count() }
-
-  runs = @runs.find_among((box, first, last) => {
-    (start, end) = (F64(first) * F64(run_length), (F64(last) + 1.0) * F64(run_length))
-    is_wanted(box, Span { start, end: min(end, @extent().end) })
-  })
-
   var indexes = List<Int>()
-  for run in runs {
+  for run in @runs.find(may_reach) {
     start = run * run_length
     for index in start..min(start + run_length, @segment_count()) { indexes.push(index) }
   }
 
   indexes
+}
+
+// Returns stretches of whole segments, in order. The test is given a stretch and a rectangle that
+// holds its center line. If it refuses one, all the segments there are left out.
+pub fn Shape.stretches_where(self, is_wanted: fn(Rect, Span) -> Bool) -> List<Span> {
+  var stretches = @blocks
+    .find_among((box, first, last) => is_wanted(box, span_of_blocks(first, last)))
+    .map(block => span_of_blocks(block, block))
+  rest = Span { start: F64((@discs.size - 1) / block_length * block_length), end: @extent().end }
+  if is_wanted(@bounds, rest) { stretches.push(rest) }
+  stretches
+}
+
+fn span_of_blocks(first: Int, last: Int) -> Span {
+  Span { start: F64(first * block_length), end: F64((last + 1) * block_length) }
 }
 
 // How far a few roundings can move a spot on the stroke. Lengths that differ by no more than this
@@ -192,7 +195,7 @@ pub fn Shape.fits_within(self, span: Span, limit: F64) -> Bool {
   if diagonal(box) > limit { return false }
 
   (first, after) = span.inner_points()
-  (first_block, after_block) = (first.ceil_div(block_length), after / block_length)
+  (first_block, after_block) = (first.ceil_div(block_length), (after - 1) / block_length)
   if first_block < after_block and @blocks.bounds_of(first_block, after_block) is some(middle) {
     box = with_centers(box.union(middle), @discs[first..first_block * block_length])
     box = with_centers(box, @discs[after_block * block_length..after])
