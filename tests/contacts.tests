@@ -1,5 +1,6 @@
 // Checks trims where two center lines meet without plainly crossing.
 import eraser { Eraser, erase }
+import random { Rng }
 import ./drawing { Line, described, line }
 
 const trim = Eraser { mode: :trim, radius: 2.0 }
@@ -27,4 +28,49 @@ test "a stroke that bends as it goes through another stops a trim" {
 test "a small 6 doesn't stop a trim, even if it ends exactly on its own center line" {
   small = line("6", [(0.0, 0.0), (0.0, 33.0), (3.0, 33.0), (3.0, 30.0), (0.0, 30.0)])
   expect tapped([small], 0.0, 0.0) == ""
+}
+
+// A clock face with some position and tilt, whose hands are parts of strokes.
+data Dial { x: F64, y: F64, tilt: F64 }
+
+fn Dial.at(self, hour: Int, distance: F64) -> (F64, F64) {
+  heading = @tilt + F64(hour) * 30.0.to_radians()
+  (@x + distance * heading.cos(), @y + distance * heading.sin())
+}
+
+// Comes in from one hour and goes out to another. It may repeat the middle, or if it's straight,
+// have no point there.
+fn Dial.hands(self, edit rng: Rng, from: Int, to: Int) -> List<(F64, F64)> {
+  repeats = rng.between(if (from - to).abs() == 6 { 0 } else { 1 }, 3)
+  [@at(from, 50.0), @at(from, 40.0 * rng.float())].list()
+    + List.filled(repeats, (@x, @y))
+    + [@at(to, 40.0 * rng.float()), @at(to, 50.0)]
+}
+
+test "center lines that meet at one spot stop a trim just if one goes through the other" (
+  seed: Int,
+  is_one_stroke: Bool,
+) {
+  var rng = random.new(seed)
+  dial = Dial { x: each(0.0, 70.0, 1e6) * rng.float(), y: 9.0, tilt: each(0.0, rng.float()) }
+  [a, b, c, d] = rng.sample(List.filled_by(12, hour => hour), 4) else panic("there are four")
+  var first = dial.hands(edit rng, a, b)
+  second = dial.hands(edit rng, c, d)
+  if is_one_stroke {
+    for hour in b..=c + 12 * Int(c < b) { first.push(dial.at(hour, 90.0)) }
+    first.extend(second)
+  }
+
+  if rng.chance(0.5) { first.reverse() }
+  width = each(0.0, 2.0)
+  var page: List<Line> = [line("a", first, width)]
+  if not is_one_stroke { page.push(line("b", second, width)) }
+
+  left = erase(page, trim, [dial.at(a, 50.0)]).strokes.filter(piece => piece.id == "a")
+  goes_through = [c, d].count(hour => min(a, b) < hour < max(a, b)) == 1
+  expect left.size == Int(goes_through)
+  for piece in left {
+    ends = [piece.points().first(), piece.points().last()]
+    expect ends.any(end => end is some(at) and (at.x - dial.x).hypot(at.y - dial.y) < 1e-6)
+  }
 }
