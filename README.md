@@ -71,8 +71,9 @@ piece of 7: [(32, 0.5), (64, 1)]
   the diagonal of the smallest upright rectangle that holds its center line, so a pen that trembled
   as it paused leaves no dot.
 - **A crossing** is where center lines cross, or where a stroke's end rests on the ink, as in a T.
-  A bend that only touches, as in a K, isn't one, so a trim runs past it. Nor is a loop whose size is
-  no more than its stroke's greatest width.
+  Center lines that meet at just one spot only cross if one goes through to the other side of the
+  other. So a trim runs past a bend that only touches, as in a K, even if it's exactly on the line. A
+  loop whose size is no more than its stroke's greatest width isn't a crossing either.
 - **An end or a dot rests once on each pass.** A stroke makes one *pass* by an end for as long as its
   center line stays within a distance of that point. The distance is the stroke's greatest width plus
   the end's width, and exactly that far counts as within. If their inks touch in a pass, a trim stops

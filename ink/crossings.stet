@@ -1,11 +1,12 @@
 // Finds where other ink meets a stroke, which is where trimming stops.
+import ./contacts { contact_at, intersection }
 import ./passes { own_pass, reach, resting_places }
 import ./rect { Rect }
-import ./shape { Shape, Span, Vec, locate }
+import ./shape { Shape, Span, locate }
 import ./sweep { Sweep }
 
-// Rounding can move a crossing by this fraction of a segment. Without an allowance, one that's at
-// the joint of two segments could fall just outside both.
+// Rounding can move a crossing by this fraction of a segment. Without an allowance, one that the
+// eraser only rests against could fall just inside the touch.
 const slack = 1e-9
 
 // Widens a touch to the nearest crossing on each side, or to the end of its stretch if there's
@@ -75,14 +76,23 @@ fn Neighbor.meetings(
   is_wanted: fn(Span) -> Bool,
 ) -> List<Meeting> {
   (first, second) = shape.segment(index)
-  line = Sweep { start: first.center, end: second.center, radius: other.precision() }
+  precision = max(shape.precision(), other.precision())
+  line = Sweep { start: first.center, end: second.center, radius: precision }
   var found = List<Meeting>()
   for stretch in other.stretches_where((box, span) => line.may_reach(box) and is_wanted(span)) {
     (start, after) = stretch.segments()
     for other_index in start..after {
       (third, fourth) = other.segment(other_index)
-      (t, u) = intersection(first.center, second.center, third.center, fourth.center) else continue
-      found.push(Meeting { position: F64(index) + t, other_position: F64(other_index) + u })
+      spot =
+        intersection(line.start, line.end, third.center, fourth.center, precision) else continue
+      if contact_at(spot.point, shape, index, other, other_index, precision) is :touching {
+        continue
+      }
+
+      found.push(Meeting {
+        position: F64(index) + spot.t,
+        other_position: F64(other_index) + spot.u,
+      })
     }
   }
 
@@ -125,14 +135,4 @@ fn Meeting.closes_loop(self, shape: Shape) -> Bool {
 // Whether a span's size is more than its stroke's greatest width.
 fn outgrows_pen(shape: Shape, span: Span) -> Bool {
   not shape.fits_within(span, 2.0 * shape.greatest_radius)
-}
-
-// Returns how far along ab and along cd the two cross. Segments that are parallel never do.
-fn intersection(a: Vec, b: Vec, c: Vec, d: Vec) -> (F64, F64)? {
-  (ab, cd) = (b - a, d - c)
-  turn = ab.cross(cd)
-  if turn.abs() <= slack * ab.dot(cd).abs() { return none }
-  (t, u) = ((c - a).cross(cd) / turn, (c - a).cross(ab) / turn)
-  if not (-slack <= t <= 1.0 + slack and -slack <= u <= 1.0 + slack) { return none }
-  (t.clamp(0.0, 1.0), u.clamp(0.0, 1.0))
 }

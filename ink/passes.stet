@@ -15,7 +15,8 @@ pub fn resting_places(shape: Shape, end: Disc) -> Map<Int, F64> {
   var places = Map<Int, F64>(), start = 0
   for at, index in segments {
     // A straight segment can't leave and come back, so a pass only ends at a point that's outside.
-    if at + 1 < segments.size and is_within(shape.segment(index).1.center, end, limit) { continue }
+    is_outside = (shape.segment(index).1.center - end.center).length() > limit
+    if not is_outside and at + 1 < segments.size { continue }
     pass = segments[start..=at]
     if pass.any(segment => touches(shape, segment, end)) {
       for nearest in nearest_spots(shape, pass, end.center) { places[nearest.index] = nearest.t }
@@ -31,12 +32,8 @@ pub fn resting_places(shape: Shape, end: Disc) -> Map<Int, F64> {
 pub fn own_pass(shape: Shape, position: F64) -> Span {
   end = shape.disc_at(position)
   limit = pass_limit(shape, end)
-  var first = locate(position).0, last = first
-  while first > 0 and is_within(shape.disc_at(F64(first)).center, end, limit) { first -= 1 }
-  while last < shape.segment_count() and is_within(shape.disc_at(F64(last)).center, end, limit) {
-    last += 1
-  }
-
+  first = shape.first_beyond(locate(position).0, -1, end.center, limit) else 0
+  last = shape.first_beyond(locate(position).0, 1, end.center, limit) else shape.segment_count()
   Span { start: F64(first), end: F64(last) }
 }
 
@@ -52,8 +49,6 @@ pub fn reach(shape: Shape, end_radius: F64) -> F64 {
 fn pass_limit(shape: Shape, end: Disc) -> F64 {
   max(2.0 * (shape.greatest_radius + end.radius) + shape.precision(), reach(shape, end.radius))
 }
-
-fn is_within(point: Vec, end: Disc, limit: F64) -> Bool { (point - end.center).length() <= limit }
 
 // How far from a stroke rounding can leave an end that was cut where it crossed. That grows with
 // the stroke's size, and with its distance from the origin.

@@ -172,6 +172,20 @@ pub fn Shape.segment(self, index: Int) -> (Disc, Disc) {
   (@discs[index], @discs[min(index + 1, @discs.size - 1)])
 }
 
+pub fn Shape.center(self, index: Int) -> Vec { @discs[index].center }
+
+// Steps along the centers from an index, and returns that of the first which is further than a
+// distance from a point.
+pub fn Shape.first_beyond(self, start: Int, step: Int, point: Vec, distance: F64) -> Int? {
+  var index = start
+  while @discs.get(index) is some(disc) {
+    if (disc.center - point).length() > distance { return index }
+    index += step
+  }
+
+  none
+}
+
 // Returns the span from one end of the stroke to the other.
 pub fn Shape.extent(self) -> Span { Span { start: 0.0, end: F64(@segment_count()) } }
 

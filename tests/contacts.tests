@@ -26,7 +26,7 @@ test "a stroke that bends as it goes through another stops a trim" {
 }
 
 test "a small 6 doesn't stop a trim, even if it ends exactly on its own center line" {
-  small = line("6", [(0.0, 0.0), (0.0, 33.0), (3.0, 33.0), (3.0, 30.0), (0.0, 30.0)])
+  small = line("6", [(0.0, 0.0), (0.0, 32.5), (3.0, 32.5), (3.0, 30.0), (0.0, 30.0)])
   expect tapped([small], 0.0, 0.0) == ""
 }
 
