@@ -69,6 +69,18 @@ test "a trim takes all of a lone line, however its pen trembled as it started or
   expect erase([lone], Eraser { ..trim, crumb_length: 0.0 }, [(at.x, at.y)]).strokes.is_empty()
 }
 
+test "a trim takes all of such a line, even if it's pasted in place or retraced" (seed: Int) {
+  var rng = random.new(seed)
+  lone = trembling_line(edit rng, 2.0)
+  out = copy lone.points()
+  thin = Line.new("b", out.map(at => point(at.x, at.y, at.width * 0.1)), is_locked: true)
+  page =
+    each([lone, lone].list(), [lone, thin].list(), [Line.new("a", out + out.reversed())].list())
+  at = out[rng.below(out.size)]
+  left = erase(page, Eraser { ..trim, crumb_length: 0.0 }, [(at.x, at.y)]).strokes
+  expect left.all(stroke => stroke.is_locked)
+}
+
 test "a trim runs past a step in a bar, and stops at the stem of a T" {
   bar = line("bar", [(0.0, 0.0), (91.0, 0.0), (91.0, 1.0), (200.0, 1.0)], width: 10.0)
   stem = line("stem", [(100.0, -50.0), (100.0, 1.0)], width: 10.0)

@@ -1,0 +1,53 @@
+// A stroke that's drawn again in the same place looks no different, so it should trim the same.
+import eraser { Eraser, Point, erase }
+import random { Rng }
+import ./model { point_at }
+import ./scenes { Place, Scene, Traced, scene, stretches, with_pauses }
+
+type Kind = plain | on_grid | paused
+
+fn page_of(kind: Kind, seed: Int) -> Scene {
+  page = scene(seed, is_on_grid: kind is :on_grid)
+  if kind is :paused { with_pauses(page, seed) } else { page }
+}
+
+// Adds points to a stroke's line, but not near its ends, where one might count as an end too.
+fn resampled(edit rng: Rng, stroke: Traced) -> List<Point<Place>> {
+  points = stroke.points()
+  ends = [points[0], points[points.size - 1]]
+  var found: List<Point<Place>> = [points[0]]
+  for index in 1..points.size {
+    extra = point_at(stroke, F64(index) - rng.float())
+    if ends.all(end => points.all(at => (extra.x - end.x).hypot(extra.y - end.y) > at.width)) {
+      found.push(extra)
+    }
+
+    found.push(points[index])
+  }
+
+  found
+}
+
+// Expects a stroke to leave the same pieces when it's among other strokes.
+fn expect_same_trim(page: Scene, others: [Traced], id: Int) {
+  tool = Eraser { mode: :trim, radius: page.radius, crumb_length: 1e-6 }
+  wanted = stretches(erase(page.strokes, tool, page.path).strokes, id)
+  found = stretches(erase(others, tool, page.path).strokes, id)
+  expect found.size == wanted.size
+  for index, (start, end) in found {
+    expect start.is_near(wanted[index].0, 1e-9) and end.is_near(wanted[index].1, 1e-9)
+  }
+}
+
+test "a copy in place makes no difference to a trim, even if it's reversed or resampled" (
+  seed: Int,
+  kind: Kind,
+) {
+  var rng = random.new(seed)
+  page = page_of(kind, seed)
+  for stroke in page.strokes {
+    var points = if rng.chance(0.5) { resampled(edit rng, stroke) } else { copy stroke.points() }
+    if rng.chance(0.5) { points.reverse() }
+    expect_same_trim(page, page.strokes + [Traced.new(-1, points, rng.chance(0.5))], stroke.id)
+  }
+}
