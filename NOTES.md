@@ -1,7 +1,11 @@
 # Notes
 
 ## Open questions about the spec
-None.
+- A stroke runs along another, leaves it, and comes back around to cross it or end on it in the
+  middle of the stretch that they share. Does that stop a trim? "Nothing inside a stretch that two
+  center lines share is a crossing between them" could mean that it doesn't. For now it does, since
+  the part that crosses isn't shared, and I can see the X or the T. So a real loop still stops a trim
+  if it's retraced. A loop that's too small for the pen of the stroke that's trimmed doesn't.
 
 ## Rules that must always hold
 1. A swipe erases everything along its path, however far apart its samples or a stroke's points are.
@@ -51,7 +55,10 @@ None.
   only touches, as in a K, isn't.
 - A stroke's own loop is a crossing only if it's longer than twice the stroke's greatest width, and
   its size, as README.md defines that, is more than that width.
-- Strokes that run along each other don't cross.
+- Center lines share a spot or a stretch only if they coincide to within rounding, which is about
+  2e-15 of the two strokes' largest coordinate. A line that's traced by hand crosses as usual.
+- A stroke that turns straight back along a straight part of another, or of itself, doesn't stop a
+  trim where it turns.
 - A stroke's ends are its first and last points. If the last points are hidden under a wider one, as
   when a pen thins as it's lifted, that one counts as an end too.
 - A change doesn't grow with the unrelated strokes on the page. It knows an unrelated neighbor only

@@ -74,6 +74,8 @@ piece of 7: [(32, 0.5), (64, 1)]
   Center lines that meet at just one spot only cross if one goes through to the other side of the
   other. So a trim runs past a bend that only touches, as in a K, even if it's exactly on the line. A
   loop whose size is no more than its stroke's greatest width isn't a crossing either.
+- **Strokes that run along each other don't cross** inside the stretch that their center lines share,
+  even at a bend. Nor does a stroke that retraces itself. A trim stops where they join or part.
 - **An end or a dot rests once on each pass.** A stroke makes one *pass* by an end for as long as its
   center line stays within a distance of that point. The distance is the stroke's greatest width plus
   the end's width, and exactly that far counts as within. If their inks touch in a pass, a trim stops

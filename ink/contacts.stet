@@ -12,7 +12,8 @@ pub data Spot { point: Vec, t: F64, u: F64 }
 pub type Contact =
   | crossing  // They meet at just this spot, where one goes through to the other's far side.
   | touching  // They meet at just this spot, where one turns back or ends.
-  | joining   // They go on together from here.
+  | joining   // This is one end of a stretch that they share.
+  | sharing   // This is inside a stretch that they share.
 
 // Returns where ab and cd meet, unless they're parallel.
 pub fn intersection(a: Vec, b: Vec, c: Vec, d: Vec, precision: F64) -> Spot? {
@@ -32,6 +33,11 @@ pub fn intersection(a: Vec, b: Vec, c: Vec, d: Vec, precision: F64) -> Spot? {
   if 0.0 <= t <= 1.0 and 0.0 <= u <= 1.0 { Spot { point: a.mix(b, t), t, u } } else { none }
 }
 
+// Whether ab and cd lie on one line.
+pub fn are_in_line(a: Vec, b: Vec, c: Vec, d: Vec, precision: F64) -> Bool {
+  fraction_across(a, b, c, d, precision) is not none and are_parallel(b - a, d - c, precision)
+}
+
 // Returns how far along cd the line through a and b is, or none if cd is clearly to one side of it.
 fn fraction_across(a: Vec, b: Vec, c: Vec, d: Vec, precision: F64) -> F64? {
   ab = b - a
@@ -42,7 +48,7 @@ fn fraction_across(a: Vec, b: Vec, c: Vec, d: Vec, precision: F64) -> F64? {
 }
 
 // If a point lies on ab, returns how far along it is.
-fn fraction_at(a: Vec, b: Vec, point: Vec, precision: F64) -> F64? {
+pub fn fraction_at(a: Vec, b: Vec, point: Vec, precision: F64) -> F64? {
   t = try fraction_nearest(a, b, point)
   if (a.mix(b, t) - point).length() <= precision { t } else { none }
 }
@@ -63,10 +69,10 @@ pub fn contact_at(
 ) -> Contact {
   (a, b) = arms(shape, index, point, precision) else return :touching
   (c, d) = arms(other, other_index, point, precision) else return :touching
-  if [(a, c), (a, d), (b, c), (b, d)].any(((one, two)) => go_together(one, two, precision)) {
-    return :joining
-  }
-
+  (ac, ad) = (go_together(a, c, precision), go_together(a, d, precision))
+  (bc, bd) = (go_together(b, c, precision), go_together(b, d, precision))
+  if (ac and bd) or (ad and bc) { return :sharing }
+  if ac or ad or bc or bd { return :joining }
   if is_between(a, b, c) != is_between(a, b, d) { :crossing } else { :touching }
 }
 

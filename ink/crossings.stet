@@ -1,12 +1,12 @@
 // Finds where other ink meets a stroke, which is where trimming stops.
-import ./contacts { contact_at, intersection }
+import ./contacts { Contact, Spot, are_in_line, contact_at, fraction_at, intersection }
 import ./passes { own_pass, reach, resting_places }
 import ./rect { Rect }
-import ./shape { Shape, Span, locate }
+import ./shape { Shape, Span, Vec, locate }
 import ./sweep { Sweep }
 
-// Rounding can move a crossing by this fraction of a segment. Without an allowance, one that the
-// eraser only rests against could fall just inside the touch.
+// Rounding can move a crossing by this fraction of a segment, or change a loop's length by as much.
+// Without an allowance, a crossing that the eraser only rests against could fall inside the touch.
 const slack = 1e-9
 
 // Widens a touch to the nearest crossing on each side, or to the end of its stretch if there's
@@ -32,107 +32,161 @@ pub fn trimmed(touch: Span, stretch: Span, crossings_on: fn(Int) -> List<F64>) -
   gone
 }
 
-// What a search along one stroke has found out about another, or about itself. To work that out
-// again for each segment of a pause would take quadratic time.
-pub type Neighbor { rests: [Rest?; 4] = [none; 4] }
+// Returns a rectangle that any stroke overlaps if it meets one segment of this one.
+pub fn meeting_area(shape: Shape, index: Int) -> Rect {
+  (first, second) = shape.segment(index)
+  first.bounds().union(second.bounds()).grown(reach(shape, 0.0))
+}
 
-// Where one of a neighbor's ends rests, and the pass of its own stroke that it's a part of.
+// A stroke that's being trimmed, and another that's near it, which may be itself.
+pub type Pair {
+  shape: Frozen<Shape>,
+  other: Frozen<Shape>,
+  is_own: Bool,
+  precision: F64,
+  // These are kept, since to find them again for each segment of a pause would take quadratic time.
+  rests: [Rest?; 4] = [none; 4],
+}
+
+// Where one of the other's ends rests, and the pass that it's a part of.
 data Rest { places: Map<Int, F64>, own_pass: Span }
 
-pub fn Neighbor.new() -> Neighbor { Neighbor {} }
-
-// Returns the positions at which another stroke crosses one segment of this one.
-pub fn Neighbor.crossings_with(edit self, shape: Shape, index: Int, other: Shape) -> List<F64> {
-  @meetings(shape, index, other, _ => true).map(meeting => meeting.position)
-}
-
-// Returns the positions at which a stroke's own loops cross one of its segments.
-pub fn Neighbor.loops_on(edit self, shape: Shape, index: Int) -> List<F64> {
-  // Where a pen trembled, each segment meets many of the others, and to list those meetings would
-  // take quadratic time. So skip any stretch that's too small to close a loop with this segment.
-  segment = Span { start: F64(index), end: F64(index + 1) }
-  is_large = outgrows_pen(shape, segment)
-  @meetings(shape, index, shape, stretch => is_large or outgrows_pen(shape, stretch.union(segment)))
-    .filter(meeting => meeting.closes_loop(shape))
-    .map(meeting => meeting.position)
-}
-
-// A place where two strokes meet, as a position on each.
+// A place where the two meet, as a point and as a position on each.
 data Meeting {
+  point: Vec,
   position: F64,
   other_position: F64,
   // If it's an end that rests here, the pass of the other stroke that the end is a part of.
   own_pass: Span? = none,
 }
 
-// Returns the places where another stroke meets one segment of this one: where their center lines
-// cross, and where one of the other's ends rests on it. It may skip any stretch of the other that
-// isn't wanted.
-fn Neighbor.meetings(
-  edit self,
-  shape: Shape,
-  index: Int,
-  other: Shape,
-  is_wanted: fn(Span) -> Bool,
-) -> List<Meeting> {
-  (first, second) = shape.segment(index)
+pub fn Pair.new(take shape: Frozen<Shape>, take other: Frozen<Shape>, is_own: Bool) -> Pair {
   precision = max(shape.precision(), other.precision())
-  line = Sweep { start: first.center, end: second.center, radius: precision }
-  var found = List<Meeting>()
-  for stretch in other.stretches_where((box, span) => line.may_reach(box) and is_wanted(span)) {
-    (start, after) = stretch.segments()
-    for other_index in start..after {
-      (third, fourth) = other.segment(other_index)
-      spot =
-        intersection(line.start, line.end, third.center, fourth.center, precision) else continue
-      if contact_at(spot.point, shape, index, other, other_index, precision) is :touching {
-        continue
-      }
+  Pair { shape, other, is_own, precision }
+}
 
-      found.push(Meeting {
-        position: F64(index) + spot.t,
-        other_position: F64(other_index) + spot.u,
-      })
+// Returns the positions at which the other stroke crosses one segment of this one.
+pub fn Pair.crossings_on(edit self, index: Int) -> List<F64> {
+  var meetings = @rests_on(index)
+  meetings.append(@intersections_on(index))
+  if meetings.is_empty() { return [] }
+
+  // On a grid, many meetings are at one position, and it only takes one to make a crossing.
+  meetings.sort_by(meeting => meeting.position)
+  in_line = @segments_in_line(index)
+  var positions = List<F64>()
+  for meeting in meetings {
+    if positions.last() == meeting.position { continue }
+    if in_line.any(other_index => @is_in_shared_stretch(meeting, index, other_index)) { continue }
+    positions.push(meeting.position)
+  }
+
+  positions
+}
+
+// Returns the places where the other's center line crosses, joins or leaves one segment's.
+fn Pair.intersections_on(self, index: Int) -> List<Meeting> {
+  // Where a pen trembled, each segment meets many of the others, and to list those meetings would
+  // take quadratic time. So skip any stretch that's too small to close a loop with this segment.
+  segment = Span { start: F64(index), end: F64(index + 1) }
+  may_skip = @is_own and not @outgrows_pen(segment)
+  stretches =
+    @stretches_near(index, stretch => not may_skip or @outgrows_pen(stretch.union(segment)))
+
+  (a, b) = @shape.line(index)
+  var meetings = List<Meeting>()
+  for stretch in stretches {
+    (first, after) = stretch.segments()
+    for other_index in first..after {
+      (c, d) = @other.line(other_index)
+      Spot { point, t, u } = intersection(a, b, c, d, @precision) else continue
+      meeting = Meeting { point, position: F64(index) + t, other_position: F64(other_index) + u }
+      if @is_too_small(meeting) { continue }
+      if @contact(point, index, other_index) is :crossing | :joining { meetings.push(meeting) }
     }
   }
 
-  near = meeting_area(shape, index)
-  for which, other_position in other.ends {
-    if which > 0 and other_position == other.ends[which - 1] { continue }
-    end = other.disc_at(other_position)
+  meetings
+}
+
+// Returns those of the other's segments that may share a stretch with one segment of this stroke.
+fn Pair.segments_in_line(self, index: Int) -> List<Int> {
+  (a, b) = @shape.line(index)
+  var indexes = List<Int>()
+  for stretch in @stretches_near(index, _ => true) {
+    (first, after) = stretch.segments()
+    for other_index in first..after {
+      (c, d) = @other.line(other_index)
+      if are_in_line(a, b, c, d, @precision) { indexes.push(other_index) }
+    }
+  }
+
+  indexes
+}
+
+// Returns the stretches of the other stroke whose center line may meet one segment's. It may leave
+// out any that isn't wanted.
+fn Pair.stretches_near(self, index: Int, is_wanted: fn(Span) -> Bool) -> List<Span> {
+  (start, end) = @shape.line(index)
+  line = Sweep { start, end, radius: @precision }
+  @other.stretches_where((box, stretch) => line.may_reach(box) and is_wanted(stretch))
+}
+
+// Returns the places where the other stroke's ends rest on one segment of this one.
+fn Pair.rests_on(edit self, index: Int) -> List<Meeting> {
+  near = meeting_area(@shape, index)
+  var meetings = List<Meeting>()
+  for which in 0..@rests.size {
+    other_position = @other.ends[which]
+    if which > 0 and other_position == @other.ends[which - 1] { continue }
+    end = @other.disc_at(other_position)
     if not end.bounds().overlaps(near) { continue }
     if @rests[which] is none {
-      places = resting_places(shape, end)
-      @rests[which] = Rest { places, own_pass: own_pass(other, other_position) }
+      places = resting_places(@shape, end)
+      @rests[which] = Rest { places, own_pass: own_pass(@other, other_position, @shape) }
     }
 
     if @rests[which] is some(rest) and rest.places.get(index) is some(t) {
-      found.push(Meeting { position: F64(index) + t, other_position, own_pass: rest.own_pass })
+      (a, b) = @shape.line(index)
+      position = F64(index) + t
+      meeting = Meeting { point: a.mix(b, t), position, other_position, own_pass: rest.own_pass }
+      if not @is_too_small(meeting) { meetings.push(meeting) }
     }
   }
 
-  found
+  meetings
 }
 
-// Returns a rectangle that any stroke overlaps if it meets one segment of this one.
-pub fn meeting_area(shape: Shape, index: Int) -> Rect {
-  segment_bounds(shape, index).grown(reach(shape, 0.0))
+fn Pair.contact(self, point: Vec, index: Int, other_index: Int) -> Contact {
+  contact_at(point, @shape, index, @other, other_index, @precision)
 }
 
-fn segment_bounds(shape: Shape, index: Int) -> Rect {
-  (first, second) = shape.segment(index)
-  first.bounds().union(second.bounds())
+// Whether this is a stroke's meeting with itself that closes no real loop. Each segment meets its
+// neighbors, and a pen that jitters makes loops too small to see.
+fn Pair.is_too_small(self, meeting: Meeting) -> Bool {
+  @is_own and not @closes_loop(meeting, meeting.position)
 }
 
-// Whether a stroke's meeting with itself closes a real loop. Each segment meets its neighbors, and
-// a pen that jitters makes loops too small to see.
-fn Meeting.closes_loop(self, shape: Shape) -> Bool {
-  if @own_pass is some(pass) and pass.start <= @position <= pass.end { return false }
-  span = Span { start: min(@position, @other_position), end: max(@position, @other_position) }
-  shape.length_of(span) > 4.0 * shape.greatest_radius and outgrows_pen(shape, span)
+// Whether a meeting is inside a stretch that one of the other's segments shares with this stroke.
+// That stretch's trembles and its cap are a part of it. A later part that comes back around to
+// cross it isn't.
+fn Pair.is_in_shared_stretch(self, meeting: Meeting, index: Int, other_index: Int) -> Bool {
+  (c, d) = @other.line(other_index)
+  u = fraction_at(c, d, meeting.point, @precision) else return false
+  not @closes_loop(meeting, F64(other_index) + u)
+    and @contact(meeting.point, index, other_index) is :sharing
 }
 
-// Whether a span's size is more than its stroke's greatest width.
-fn outgrows_pen(shape: Shape, span: Span) -> Bool {
-  not shape.fits_within(span, 2.0 * shape.greatest_radius)
+// Whether the other stroke makes a real loop between one of its positions and a meeting. This goes
+// by the pen of the one that's trimmed, so that a thinner copy's trembles don't stop it.
+fn Pair.closes_loop(self, meeting: Meeting, from: F64) -> Bool {
+  if meeting.own_pass is some(pass) and pass.start <= from <= pass.end { return false }
+  span = Span { start: min(from, meeting.other_position), end: max(from, meeting.other_position) }
+  @other.length_of(span) > 2.0 * @pen_width() and @outgrows_pen(span)
 }
+
+// Whether the size of a span of the other stroke is more than this one's greatest width.
+fn Pair.outgrows_pen(self, span: Span) -> Bool { not @other.fits_within(span, @pen_width()) }
+
+// This is rounded up, so that a loop that's exactly at a limit is never taken to be over it.
+fn Pair.pen_width(self) -> F64 { 2.0 * @shape.greatest_radius * (1.0 + slack) + @precision }

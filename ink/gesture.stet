@@ -2,7 +2,7 @@
 import vectors { vec2 }
 import ./box_tree { BoxTree }
 import ./change { Change, Replacement, all_match, size_after, size_before }
-import ./crossings { Neighbor, meeting_area, trimmed }
+import ./crossings { Pair, meeting_area, trimmed }
 import ./rect { Rect, holds, include }
 import ./shape { Shape, Span, Vec }
 import ./spans { has_ink, joined, split }
@@ -227,9 +227,8 @@ fn Gesture.erase_from(edit self, index: Int, sweep: Sweep) -> Rect? {
   runs = joined(touches, gap => stroke.shape.fits_within(gap, crumb_length))
 
   before: List<Span> = @remains.get(index) else [stroke.shape.extent()]
-  var neighbors = Map<Int, Neighbor>()
-  var parts =
-    split(before, runs, (touch, stretch) => @widened(index, touch, stretch, edit neighbors))
+  var pairs = Map<Int, Pair>()
+  var parts = split(before, runs, (touch, stretch) => @widened(index, touch, stretch, edit pairs))
   if parts.lost.is_empty() { return none }
 
   parts.drop_where(span => stroke.shape.fits_within(span, crumb_length))
@@ -255,23 +254,18 @@ fn Gesture.widened(
   index: Int,
   touch: Span,
   stretch: Span,
-  edit neighbors: Map<Int, Neighbor>,
+  edit pairs: Map<Int, Pair>,
 ) -> Span {
   match @eraser.mode {
     :whole => stretch
     :cut => touch
-    :trim => trimmed(touch, stretch, segment => @crossings_on(index, segment, edit neighbors))
+    :trim => trimmed(touch, stretch, segment => @crossings_on(index, segment, edit pairs))
   }
 }
 
 // Returns the positions at which one segment of a stroke is crossed. This goes by the strokes as
 // they were when the gesture began, or a swipe's result would depend on what it reached first.
-fn Gesture.crossings_on(
-  self,
-  index: Int,
-  segment: Int,
-  edit neighbors: Map<Int, Neighbor>,
-) -> List<F64> {
+fn Gesture.crossings_on(self, index: Int, segment: Int, edit pairs: Map<Int, Pair>) -> List<F64> {
   shape = @originals[index].shape
 
   // A resting pen repeats one point many times. Those segments can't be crossed, and comparing each
@@ -282,12 +276,9 @@ fn Gesture.crossings_on(
   near = meeting_area(shape, segment)
   var positions = List<F64>()
   for other in @tree.find(box => box.overlaps(near)) {
-    edit neighbor = neighbors.get_or_insert(other, Neighbor.new())
-    if other == index {
-      positions.append(neighbor.loops_on(shape, segment))
-    } else {
-      positions.append(neighbor.crossings_with(shape, segment, @originals[other].shape))
-    }
+    edit pair =
+      pairs.get_or_insert_by(other, () => Pair.new(shape, @originals[other].shape, other == index))
+    positions.append(pair.crossings_on(segment))
   }
 
   positions

@@ -15,7 +15,7 @@ pub fn resting_places(shape: Shape, end: Disc) -> Map<Int, F64> {
   var places = Map<Int, F64>(), start = 0
   for at, index in segments {
     // A straight segment can't leave and come back, so a pass only ends at a point that's outside.
-    is_outside = (shape.segment(index).1.center - end.center).length() > limit
+    is_outside = (shape.line(index).1 - end.center).length() > limit
     if not is_outside and at + 1 < segments.size { continue }
     pass = segments[start..=at]
     if pass.any(segment => touches(shape, segment, end)) {
@@ -28,10 +28,11 @@ pub fn resting_places(shape: Shape, end: Disc) -> Map<Int, F64> {
   places
 }
 
-// Returns the segments of the pass that one of a stroke's own ends is a part of.
-pub fn own_pass(shape: Shape, position: F64) -> Span {
+// Returns the segments of the pass that one of a stroke's own ends is a part of. The pass goes as
+// far as one by the stroke that the end would rest on.
+pub fn own_pass(shape: Shape, position: F64, resting_on: Shape) -> Span {
   end = shape.disc_at(position)
-  limit = pass_limit(shape, end)
+  limit = pass_limit(resting_on, end)
   first = shape.first_beyond(locate(position).0, -1, end.center, limit) else 0
   last = shape.first_beyond(locate(position).0, 1, end.center, limit) else shape.segment_count()
   Span { start: F64(first), end: F64(last) }
@@ -81,9 +82,9 @@ fn fraction_of_least_gap(first: Disc, second: Disc, point: Vec) -> F64 {
 // segment on each side.
 fn nearest_spots(shape: Shape, pass: [Int], point: Vec) -> List<Approach> {
   approaches = pass.filter_map(index => {
-    (first, second) = shape.segment(index)
-    t = try fraction_nearest(first.center, second.center, point)
-    Approach { index, t, distance: (point - first.center.mix(second.center, t)).length() }
+    (a, b) = shape.line(index)
+    t = try fraction_nearest(a, b, point)
+    Approach { index, t, distance: (point - a.mix(b, t)).length() }
   })
 
   least = approaches.map(approach => approach.distance).min() else return []

@@ -172,6 +172,12 @@ pub fn Shape.segment(self, index: Int) -> (Disc, Disc) {
   (@discs[index], @discs[min(index + 1, @discs.size - 1)])
 }
 
+// Returns the ends of a segment's center line.
+pub fn Shape.line(self, index: Int) -> (Vec, Vec) {
+  (first, second) = @segment(index)
+  (first.center, second.center)
+}
+
 pub fn Shape.center(self, index: Int) -> Vec { @discs[index].center }
 
 // Steps along the centers from an index, and returns that of the first which is further than a

@@ -106,3 +106,13 @@ test "a trim stops where two strokes join or part" {
   expect tapped([bar, other], 90.0, 0.0) == "bar 0,0 60,0; {described([other])}"
   expect tapped([bar, other], 50.0, 0.0).starts_with("bar 0,0 40,0; bar 60,0 100,0; other")
 }
+
+test "a stroke that comes back around to cross a shared stretch stops a trim there" {
+  bar = line("bar", [(0.0, 0.0), (100.0, 0.0)])
+  corners: List<(F64, F64)> = [(0.0, 0.0), (80.0, 0.0), (80.0, 30.0), (50.0, 30.0), (50.0, -30.0)]
+  other = line("other", corners, is_locked: true)
+  expect tapped([bar, other], 10.0, 0.0) == "bar 50,0 100,0; {described([other])}"
+
+  retraced = line("e", corners + corners.reversed()[1..])
+  expect tapped([retraced], 10.0, 0.0) == "e 50,0 80,0 80,30 50,30 50,-30 50,30 80,30 80,0 50,0"
+}

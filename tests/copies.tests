@@ -39,10 +39,7 @@ fn expect_same_trim(page: Scene, others: [Traced], id: Int) {
   }
 }
 
-test "a copy in place makes no difference to a trim, even if it's reversed or resampled" (
-  seed: Int,
-  kind: Kind,
-) {
+fn expect_copies_ignored(seed: Int, kind: Kind) {
   var rng = random.new(seed)
   page = page_of(kind, seed)
   for stroke in page.strokes {
@@ -50,4 +47,15 @@ test "a copy in place makes no difference to a trim, even if it's reversed or re
     if rng.chance(0.5) { points.reverse() }
     expect_same_trim(page, page.strokes + [Traced.new(-1, points, rng.chance(0.5))], stroke.id)
   }
+}
+
+test "a copy in place makes no difference to a trim, even if it's reversed or resampled" (
+  seed: Int,
+  kind: Kind,
+) {
+  expect_copies_ignored(seed, kind)
+}
+
+test "a copy makes no difference to a loop that's exactly as long as the limit" {
+  expect_copies_ignored(15366, :on_grid)
 }

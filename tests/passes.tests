@@ -41,10 +41,10 @@ test "a 6 stops a trim only if its loop leaves the pass that its end is a part o
 }
 
 // A line that starts and stops slowly. Its pen trembles by up to 0.15 of its width along and across
-// it, and may thin toward the ends.
+// it, and may thin toward the ends. The middle point has the full width.
 fn trembling_line(edit rng: Rng, width: F64) -> Line {
   (length, heading) = (width * (1.0 + 50.0 * rng.float()), 7.0 * rng.float())
-  (steps, pause) = (1 + rng.below(200), rng.below(40))
+  (steps, pause) = (2 * rng.between(1, 100), rng.below(40))
   (tremble, thinning) = (0.3 * width * rng.float(), if rng.chance(0.5) { rng.float() } else { 0.0 })
   points = List.filled_by(steps + 2 * pause + 1, step => {
     t = (F64(step - pause) / F64(steps)).clamp(0.0, 1.0)
@@ -69,7 +69,7 @@ test "a trim takes all of a lone line, however its pen trembled as it started or
   expect erase([lone], Eraser { ..trim, crumb_length: 0.0 }, [(at.x, at.y)]).strokes.is_empty()
 }
 
-test "a trim takes all of such a line, even if it's pasted in place or retraced" (seed: Int) {
+fn expect_copies_to_go(seed: Int) {
   var rng = random.new(seed)
   lone = trembling_line(edit rng, 2.0)
   out = copy lone.points()
@@ -79,6 +79,14 @@ test "a trim takes all of such a line, even if it's pasted in place or retraced"
   at = out[rng.below(out.size)]
   left = erase(page, Eraser { ..trim, crumb_length: 0.0 }, [(at.x, at.y)]).strokes
   expect left.all(stroke => stroke.is_locked)
+}
+
+test "a trim takes all of such a line, even if it's pasted in place or retraced" (seed: Int) {
+  expect_copies_to_go(seed)
+}
+
+test "a retraced line goes even if it trembled just a width from where it turned back" {
+  expect_copies_to_go(2815)
 }
 
 test "a trim runs past a step in a bar, and stops at the stem of a T" {
