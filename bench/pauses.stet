@@ -5,19 +5,25 @@ import random
 
 type Line = Stroke<Int, NoData>
 
-type Fidget = tremble | flicker | creep | circle
+type Fidget = tremble | flicker | toggle | creep | circle
 
-type Beside =
-  | nothing
-  | dot
-  | touching_dot
-  | row_of_dots
-  | stem
-  | paused_dot
-  | paused_line
-  | own_end
-  | own_hook
-  | own_pause
+// Where the pause is drawn twice, the trim goes through both, and compares each with both.
+table Beside    | deadline: Duration {
+  nothing       | 1s
+  dot           | 1s
+  touching_dot  | 1s
+  row_of_dots   | 1s
+  stem          | 1s
+  paused_dot    | 1s
+  paused_line   | 1s
+  own_end       | 1s
+  own_hook      | 1s
+  own_pause     | 1s
+  pasted_copy   | 4s
+  reversed_copy | 4s
+  longer_copy   | 4s
+  retracing     | 4s
+}
 
 fn point(x: F64, y: F64) -> Point<NoData> { Point { x, y, width: 2.0, data: NoData {} } }
 
@@ -28,6 +34,7 @@ fn pause(fidget: Fidget, x: F64, y: F64) -> List<Point<NoData>> {
     (across, down) = match fidget {
       :tremble => (rng.float(), rng.float())
       :flicker => (F64(rng.below(2)), F64(rng.below(2)))
+      :toggle => (F64(rng.below(2)), 0.0)
       :creep => (F64(step) / 32_000.0, 0.0)
       :circle => (0.5 + 0.5 * F64(step).cos(), 0.5 + 0.5 * F64(step).sin())
     }
@@ -54,6 +61,10 @@ fn page_with(fidget: Fidget, beside: Beside) -> List<Line> {
     :own_end => [straight + [point(100.0, 30.0), point(51.8, 2.1)]]
     :own_hook => [start + [point(55.0, 0.0), point(55.0, 1.5), point(50.1, 1.5)]]
     :own_pause => [straight + [point(99.0, 30.0)] + pause(fidget, 50.0, 1.0) + [point(0.0, 30.0)]]
+    :pasted_copy => [straight, straight]
+    :reversed_copy => [straight, straight.reversed()]
+    :longer_copy => [straight, [point(-40.0, 0.0)] + straight]
+    :retracing => [straight + straight.reversed()]
   }
 
   List.filled_by(strokes.size, id => Line.new(id, strokes[id]))
@@ -77,9 +88,9 @@ fn main() -> u8 {
     for fidget in Fidget.all {
       // A second run leaves out the time that a busy machine gave to other work.
       var taken = time_trim(fidget, beside)
-      if 1s <= taken < 10s { taken = time_trim(fidget, beside) }
+      if beside.deadline <= taken < 10s { taken = time_trim(fidget, beside) }
       Console.print("{fidget} beside {beside}: {taken}")
-      if taken >= 1s { return 1 }
+      if taken >= beside.deadline { return 1 }
     }
   }
 

@@ -46,7 +46,12 @@ pub type Pair {
   precision: F64,
   // These are kept, since to find them again for each segment of a pause would take quadratic time.
   rests: [Rest?; 4] = [none; 4],
+  last_twin: Twin? = none,
 }
+
+// A segment of each stroke with the same two ends, as in a copy. The step is 1 if they were drawn
+// the same way, and otherwise -1.
+data Twin { index: Int, other_index: Int, step: Int }
 
 // Where one of the other's ends rests, and the pass that it's a part of.
 data Rest { places: Map<Int, F64>, own_pass: Span }
@@ -67,8 +72,13 @@ pub fn Pair.new(take shape: Frozen<Shape>, take other: Frozen<Shape>, is_own: Bo
 
 // Returns the positions at which the other stroke crosses one segment of this one.
 pub fn Pair.crossings_on(edit self, index: Int) -> List<F64> {
+  twin = @twin_of(index)
   var meetings = @rests_on(index)
-  meetings.append(@intersections_on(index))
+  meetings.append(@intersections_on(index, twin))
+  if twin is some(other_index) {
+    meetings.retain(meeting => not @is_in_shared_stretch(meeting, index, other_index))
+  }
+
   if meetings.is_empty() { return [] }
 
   // On a grid, many meetings are at one position, and it only takes one to make a crossing.
@@ -85,20 +95,27 @@ pub fn Pair.crossings_on(edit self, index: Int) -> List<F64> {
 }
 
 // Returns the places where the other's center line crosses, joins or leaves one segment's.
-fn Pair.intersections_on(self, index: Int) -> List<Meeting> {
+fn Pair.intersections_on(edit self, index: Int, twin: Int?) -> List<Meeting> {
   // Where a pen trembled, each segment meets many of the others, and to list those meetings would
-  // take quadratic time. So skip any stretch that's too small to close a loop with this segment.
-  segment = Span { start: F64(index), end: F64(index + 1) }
-  may_skip = @is_own and not @outgrows_pen(segment)
-  stretches =
-    @stretches_near(index, stretch => not may_skip or @outgrows_pen(stretch.union(segment)))
+  // take quadratic time. So skip any stretch that's too small to close a loop with this segment, or
+  // with its twin.
+  own = if @is_own { @small_span(index) } else { none }
+  copied = if twin is some(other_index) { @small_span(other_index) } else { none }
+  stretches = @stretches_near(index, stretch => {
+    [own, copied].all(small => small is not some(span) or @outgrows_pen(stretch.union(span)))
+  })
 
   (a, b) = @shape.line(index)
   var meetings = List<Meeting>()
   for stretch in stretches {
     (first, after) = stretch.segments()
     for other_index in first..after {
+      if @is_own and other_index == index { continue }
       (c, d) = @other.line(other_index)
+      if twin is none and step_between(a, b, c, d) is some(step) {
+        @last_twin = Twin { index, other_index, step }
+      }
+
       Spot { point, t, u } = intersection(a, b, c, d, @precision) else continue
       meeting = Meeting { point, position: F64(index) + t, other_position: F64(other_index) + u }
       if @is_too_small(meeting) { continue }
@@ -107,6 +124,27 @@ fn Pair.intersections_on(self, index: Int) -> List<Meeting> {
   }
 
   meetings
+}
+
+// Returns the span of one of the other's segments, unless that alone is large enough for a loop.
+fn Pair.small_span(self, other_index: Int) -> Span? {
+  span = Span { start: F64(other_index), end: F64(other_index + 1) }
+  if @outgrows_pen(span) { none } else { span }
+}
+
+// Goes on along the other stroke from the last twin, and returns the segment there if it's this
+// one's twin, and is wholly inside a shared stretch. It only affects speed.
+fn Pair.twin_of(self, index: Int) -> Int? {
+  last = try @last_twin
+  other_index = last.other_index + last.step * (index - last.index)
+  if not (0 <= other_index < @other.segment_count()) { return none }
+  ((a, b), (c, d)) = (@shape.line(index), @other.line(other_index))
+  if step_between(a, b, c, d) is none { return none }
+  if [a, b].all(end => @contact(end, index, other_index) is :sharing) { other_index } else { none }
+}
+
+fn step_between(a: Vec, b: Vec, c: Vec, d: Vec) -> Int? {
+  if a == c and b == d { 1 } else if a == d and b == c { -1 } else { none }
 }
 
 // Returns those of the other's segments that may share a stretch with one segment of this stroke.
