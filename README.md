@@ -260,11 +260,12 @@ about 1 ms, and an undo that brings back 40,000 strokes about 5 ms. It allows 0.
 an undo that puts 40,000 strokes back between 40,000 others, which took about 50 ms.
 
 bench/pauses.stet allows 1 s for a trim past a pause of 32,000 points, whether a dot, an end or another
-pause lies near it. That took about 0.1 s.
+pause lies near it. That took about 0.1 s. It allows 4 s where the pause is pasted in place or
+retraced, which took about 0.5 s.
 
-A trim's search for crossings can take quadratic time where many segments overlap, except in a pause
-whose size is within the pen's width. Trimming past 32,000 points that trembled as they drifted a few
-widths took 2 s, and across 16,000 passes of shading 6 s.
+A trim's search for crossings can take quadratic time where the bounds of many segments overlap, except
+within a pause whose size is within the pen's width, or between that and a copy with the same points.
+Trimming along 16,000 slanted passes of shading took 1 s, and along 16,000 over one line 2 s.
 
 ## What's proved
 

@@ -17,9 +17,9 @@ pub type Contact =
 
 // Returns where ab and cd meet, unless they're parallel.
 pub fn intersection(a: Vec, b: Vec, c: Vec, d: Vec, precision: F64) -> Spot? {
+  if are_parallel(b - a, d - c) { return none }
   u = try fraction_across(a, b, c, d, precision)
   t = try fraction_across(c, d, a, b, precision)
-  if are_parallel(b - a, d - c, 0.0) { return none }
 
   // Rounding mustn't carry a bend across a line, or let a line slip between two segments.
   for (end, point) in [(0.0, a), (1.0, b)] {
@@ -35,7 +35,8 @@ pub fn intersection(a: Vec, b: Vec, c: Vec, d: Vec, precision: F64) -> Spot? {
 
 // Whether ab and cd lie on one line.
 pub fn are_in_line(a: Vec, b: Vec, c: Vec, d: Vec, precision: F64) -> Bool {
-  fraction_across(a, b, c, d, precision) is not none and are_parallel(b - a, d - c, precision)
+  fraction_across(a, b, c, d, precision) is not none
+    and are_nearly_parallel(b - a, d - c, precision)
 }
 
 // Returns how far along cd the line through a and b is, or none if cd is clearly to one side of it.
@@ -53,8 +54,11 @@ pub fn fraction_at(a: Vec, b: Vec, point: Vec, precision: F64) -> F64? {
   if (a.mix(b, t) - point).length() <= precision { t } else { none }
 }
 
-fn are_parallel(a: Vec, b: Vec, precision: F64) -> Bool {
-  a.cross(b).abs() <= least_angle * a.dot(b).abs() + precision * max(a.length(), b.length())
+fn are_parallel(a: Vec, b: Vec) -> Bool { a.cross(b).abs() <= least_angle * a.dot(b).abs() }
+
+// Rounding can turn a short line by much more than the least angle.
+fn are_nearly_parallel(a: Vec, b: Vec, precision: F64) -> Bool {
+  are_parallel(a, b) or a.cross(b).abs() <= precision * max(a.length(), b.length())
 }
 
 // Says what two strokes do at a point, given the segment of each that it's on. It makes no
@@ -85,7 +89,7 @@ fn arms(shape: Shape, index: Int, point: Vec, precision: F64) -> (Vec, Vec)? {
 }
 
 fn go_together(a: Vec, b: Vec, precision: F64) -> Bool {
-  a.dot(b) > 0.0 and are_parallel(a, b, precision)
+  a.dot(b) > 0.0 and are_nearly_parallel(a, b, precision)
 }
 
 // Two arms divide the ground around a point in two. This says which part a third arm is in.

@@ -2,8 +2,7 @@
 import ./contacts { Contact, Spot, are_in_line, contact_at, fraction_at, intersection }
 import ./passes { own_pass, reach, resting_places }
 import ./rect { Rect }
-import ./shape { Shape, Span, Vec, locate }
-import ./sweep { Sweep }
+import ./shape { Shape, Span, Vec, diagonal, locate }
 
 // Rounding can move a crossing by this fraction of a segment, or change a loop's length by as much.
 // Without an allowance, a crossing that the eraser only rests against could fall inside the touch.
@@ -34,8 +33,7 @@ pub fn trimmed(touch: Span, stretch: Span, crossings_on: fn(Int) -> List<F64>) -
 
 // Returns a rectangle that any stroke overlaps if it meets one segment of this one.
 pub fn meeting_area(shape: Shape, index: Int) -> Rect {
-  (first, second) = shape.segment(index)
-  first.bounds().union(second.bounds()).grown(reach(shape, 0.0))
+  shape.line_bounds(index).grown(reach(shape, 0.0))
 }
 
 // A stroke that's being trimmed, and another that's near it, which may be itself.
@@ -44,17 +42,16 @@ pub type Pair {
   other: Frozen<Shape>,
   is_own: Bool,
   precision: F64,
-  // These are kept, since to find them again for each segment of a pause would take quadratic time.
-  rests: [Rest?; 4] = [none; 4],
+  // For each of the other's ends, the pass that it's a part of, and where it rests. To find those
+  // again for each segment of a pause would take quadratic time.
+  own_passes: [Span?; 4] = [none; 4],
+  rests: [Map<Int, F64>?; 4] = [none; 4],
   last_twin: Twin? = none,
 }
 
 // A segment of each stroke with the same two ends, as in a copy. The step is 1 if they were drawn
 // the same way, and otherwise -1.
 data Twin { index: Int, other_index: Int, step: Int }
-
-// Where one of the other's ends rests, and the pass that it's a part of.
-data Rest { places: Map<Int, F64>, own_pass: Span }
 
 // A place where the two meet, as a point and as a position on each.
 data Meeting {
@@ -70,10 +67,11 @@ pub fn Pair.new(take shape: Frozen<Shape>, take other: Frozen<Shape>, is_own: Bo
   Pair { shape, other, is_own, precision }
 }
 
-// Returns the positions at which the other stroke crosses one segment of this one.
-pub fn Pair.crossings_on(edit self, index: Int) -> List<F64> {
+// Returns the positions at which the other stroke crosses one segment of this one, given that
+// segment's `meeting_area`.
+pub fn Pair.crossings_on(edit self, index: Int, near: Rect) -> List<F64> {
   twin = @twin_of(index)
-  var meetings = @rests_on(index)
+  var meetings = @rests_on(index, near)
   meetings.append(@intersections_on(index, twin))
   if twin is some(other_index) {
     meetings.retain(meeting => not @is_in_shared_stretch(meeting, index, other_index))
@@ -81,17 +79,19 @@ pub fn Pair.crossings_on(edit self, index: Int) -> List<F64> {
 
   if meetings.is_empty() { return [] }
 
-  // On a grid, many meetings are at one position, and it only takes one to make a crossing.
-  meetings.sort_by(meeting => meeting.position)
-  in_line = @segments_in_line(index)
-  var positions = List<F64>()
-  for meeting in meetings {
-    if positions.last() == meeting.position { continue }
-    if in_line.any(other_index => @is_in_shared_stretch(meeting, index, other_index)) { continue }
-    positions.push(meeting.position)
-  }
+  // Any segment that's in line with this one may share it, even one that was skipped above.
+  (a, b) = @shape.line(index)
+  in_line = @segments_near(index, (_, _) => true).filter(other_index => {
+    (c, d) = @other.line(other_index)
+    are_in_line(a, b, c, d, @precision)
+  })
 
-  positions
+  meetings.retain(meeting => {
+    not @part_near(meeting, in_line)
+      .any(other_index => @is_in_shared_stretch(meeting, index, other_index))
+  })
+
+  meetings.map(meeting => meeting.position)
 }
 
 // Returns the places where the other's center line crosses, joins or leaves one segment's.
@@ -99,38 +99,32 @@ fn Pair.intersections_on(edit self, index: Int, twin: Int?) -> List<Meeting> {
   // Where a pen trembled, each segment meets many of the others, and to list those meetings would
   // take quadratic time. So skip any stretch that's too small to close a loop with this segment, or
   // with its twin.
-  own = if @is_own { @small_span(index) } else { none }
-  copied = if twin is some(other_index) { @small_span(other_index) } else { none }
-  stretches = @stretches_near(index, stretch => {
-    [own, copied].all(small => small is not some(span) or @outgrows_pen(stretch.union(span)))
+  near = @segments_near(index, (box, stretch) => {
+    if diagonal(box) > @pen_width() { return true }
+    (not @is_own or @outgrows_pen(stretch.union(span_of(index))))
+      and (twin is not some(copied) or @outgrows_pen(stretch.union(span_of(copied))))
   })
 
   (a, b) = @shape.line(index)
   var meetings = List<Meeting>()
-  for stretch in stretches {
-    (first, after) = stretch.segments()
-    for other_index in first..after {
-      if @is_own and other_index == index { continue }
-      (c, d) = @other.line(other_index)
-      if twin is none and step_between(a, b, c, d) is some(step) {
-        @last_twin = Twin { index, other_index, step }
-      }
-
-      Spot { point, t, u } = intersection(a, b, c, d, @precision) else continue
-      meeting = Meeting { point, position: F64(index) + t, other_position: F64(other_index) + u }
-      if @is_too_small(meeting) { continue }
-      if @contact(point, index, other_index) is :crossing | :joining { meetings.push(meeting) }
+  for other_index in near {
+    // A stroke's segment only meets the next at their joint.
+    if @is_own and (other_index - index).abs() <= 1 { continue }
+    (c, d) = @other.line(other_index)
+    if twin is none and step_between(a, b, c, d) is some(step) {
+      @last_twin = Twin { index, other_index, step }
     }
+
+    Spot { point, t, u } = intersection(a, b, c, d, @precision) else continue
+    meeting = Meeting { point, position: F64(index) + t, other_position: F64(other_index) + u }
+    if @is_too_small(meeting) { continue }
+    if @contact(point, index, other_index) is :crossing | :joining { meetings.push(meeting) }
   }
 
   meetings
 }
 
-// Returns the span of one of the other's segments, unless that alone is large enough for a loop.
-fn Pair.small_span(self, other_index: Int) -> Span? {
-  span = Span { start: F64(other_index), end: F64(other_index + 1) }
-  if @outgrows_pen(span) { none } else { span }
-}
+fn span_of(index: Int) -> Span { Span { start: F64(index), end: F64(index + 1) } }
 
 // Goes on along the other stroke from the last twin, and returns the segment there if it's this
 // one's twin, and is wholly inside a shared stretch. It only affects speed.
@@ -147,49 +141,44 @@ fn step_between(a: Vec, b: Vec, c: Vec, d: Vec) -> Int? {
   if a == c and b == d { 1 } else if a == d and b == c { -1 } else { none }
 }
 
-// Returns those of the other's segments that may share a stretch with one segment of this stroke.
-fn Pair.segments_in_line(self, index: Int) -> List<Int> {
-  (a, b) = @shape.line(index)
-  var indexes = List<Int>()
-  for stretch in @stretches_near(index, _ => true) {
-    (first, after) = stretch.segments()
-    for other_index in first..after {
-      (c, d) = @other.line(other_index)
-      if are_in_line(a, b, c, d, @precision) { indexes.push(other_index) }
-    }
-  }
-
-  indexes
+// Returns the other's segments whose center lines may meet one of this stroke's, in order. It may
+// leave out any stretch that isn't wanted.
+fn Pair.segments_near(self, index: Int, is_wanted: fn(Rect, Span) -> Bool) -> List<Int> {
+  @other.lines_in(@shape.line_bounds(index).grown(@precision), is_wanted)
 }
 
-// Returns the stretches of the other stroke whose center line may meet one segment's. It may leave
-// out any that isn't wanted.
-fn Pair.stretches_near(self, index: Int, is_wanted: fn(Span) -> Bool) -> List<Span> {
-  (start, end) = @shape.line(index)
-  line = Sweep { start, end, radius: @precision }
-  @other.stretches_where((box, stretch) => line.may_reach(box) and is_wanted(stretch))
+// Given some of the other's segments in order, returns those that are too near a meeting to close a
+// loop with it.
+fn Pair.part_near(self, meeting: Meeting, segments: [Int]) -> [Int] {
+  at = meeting.other_position
+  first =
+    segments.partition_point(index => F64(index + 1) < at and @closes_loop(meeting, F64(index + 1)))
+  rest = segments[first..]
+  rest[..rest.partition_point(index => F64(index) <= at or not @closes_loop(meeting, F64(index)))]
 }
 
 // Returns the places where the other stroke's ends rest on one segment of this one.
-fn Pair.rests_on(edit self, index: Int) -> List<Meeting> {
-  near = meeting_area(@shape, index)
+fn Pair.rests_on(edit self, index: Int, near: Rect) -> List<Meeting> {
   var meetings = List<Meeting>()
   for which in 0..@rests.size {
     other_position = @other.ends[which]
     if which > 0 and other_position == @other.ends[which - 1] { continue }
     end = @other.disc_at(other_position)
     if not end.bounds().overlaps(near) { continue }
-    if @rests[which] is none {
-      places = resting_places(@shape, end)
-      @rests[which] = Rest { places, own_pass: own_pass(@other, other_position, @shape) }
+    pass = @own_passes[which] else own_pass(@other, other_position, @shape)
+    @own_passes[which] = pass
+    if @is_own and pass.start <= F64(index) < pass.end { continue }
+    if @rests[which] is none { @rests[which] = resting_places(@shape, end) }
+    t = @rests[which]?.get(index) else continue
+    (a, b) = @shape.line(index)
+    meeting = Meeting {
+      point: a.mix(b, t),
+      position: F64(index) + t,
+      other_position,
+      own_pass: pass,
     }
 
-    if @rests[which] is some(rest) and rest.places.get(index) is some(t) {
-      (a, b) = @shape.line(index)
-      position = F64(index) + t
-      meeting = Meeting { point: a.mix(b, t), position, other_position, own_pass: rest.own_pass }
-      if not @is_too_small(meeting) { meetings.push(meeting) }
-    }
+    if not @is_too_small(meeting) { meetings.push(meeting) }
   }
 
   meetings
@@ -199,8 +188,8 @@ fn Pair.contact(self, point: Vec, index: Int, other_index: Int) -> Contact {
   contact_at(point, @shape, index, @other, other_index, @precision)
 }
 
-// Whether this is a stroke's meeting with itself that closes no real loop. Each segment meets its
-// neighbors, and a pen that jitters makes loops too small to see.
+// Whether this is a stroke's meeting with itself that closes no real loop. A pen that jitters
+// makes loops too small to see.
 fn Pair.is_too_small(self, meeting: Meeting) -> Bool {
   @is_own and not @closes_loop(meeting, meeting.position)
 }

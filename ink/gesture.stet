@@ -278,7 +278,7 @@ fn Gesture.crossings_on(self, index: Int, segment: Int, edit pairs: Map<Int, Pai
   for other in @tree.find(box => box.overlaps(near)) {
     edit pair =
       pairs.get_or_insert_by(other, () => Pair.new(shape, @originals[other].shape, other == index))
-    positions.append(pair.crossings_on(segment))
+    positions.append(pair.crossings_on(segment, near))
   }
 
   positions

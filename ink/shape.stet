@@ -144,19 +144,37 @@ pub fn Shape.segments_near(self, may_reach: fn(Rect) -> Bool) -> List<Int> {
   indexes
 }
 
-// Returns stretches of whole segments, in order. The test is given a stretch and a rectangle that
-// holds its center line. If it refuses one, all the segments there are left out.
-pub fn Shape.stretches_where(self, is_wanted: fn(Rect, Span) -> Bool) -> List<Span> {
-  var stretches = @blocks
-    .find_among((box, first, last) => is_wanted(box, span_of_blocks(first, last)))
-    .map(block => span_of_blocks(block, block))
-  rest = Span { start: F64((@discs.size - 1) / block_length * block_length), end: @extent().end }
-  if is_wanted(@bounds, rest) { stretches.push(rest) }
-  stretches
+// Returns the indexes of the segments whose center line's bounds overlap an area, in order. It may
+// leave out any stretch that isn't wanted, given the bounds of its center line.
+pub fn Shape.lines_in(self, area: Rect, is_wanted: fn(Rect, Span) -> Bool) -> List<Int> {
+  blocks = @blocks.find_among((box, first, last) => {
+    stretch = Span { start: F64(first * block_length), end: F64((last + 1) * block_length) }
+    box.overlaps(area) and is_wanted(box, stretch)
+  })
+
+  var indexes = List<Int>()
+  for block in blocks { @add_lines_in(area, block * block_length, edit indexes) }
+  @add_lines_in(area, (@discs.size - 1) / block_length * block_length, edit indexes)
+  indexes
 }
 
-fn span_of_blocks(first: Int, last: Int) -> Span {
-  Span { start: F64(first * block_length), end: F64((last + 1) * block_length) }
+// Does that for one block, which may be the part that's left after the full ones.
+fn Shape.add_lines_in(self, area: Rect, start: Int, edit indexes: List<Int>) {
+  discs = @discs[start..].first_items(block_length + 1)
+  var before = edges_passed(discs[0].center, area)
+  for at in 1..discs.size {
+    after = edges_passed(discs[at].center, area)
+    if (before & after) == 0 { indexes.push(start + at - 1) }
+    before = after
+  }
+}
+
+// Has a bit for each edge of an area that a point is outside.
+fn edges_passed(point: Vec, area: Rect) -> Int {
+  Int(point.x < area.min_x)
+    | (Int(point.x > area.max_x) << 1)
+    | (Int(point.y < area.min_y) << 2)
+    | (Int(point.y > area.max_y) << 3)
 }
 
 // How far a few roundings can move a spot on the stroke. Lengths that differ by no more than this
@@ -176,6 +194,11 @@ pub fn Shape.segment(self, index: Int) -> (Disc, Disc) {
 pub fn Shape.line(self, index: Int) -> (Vec, Vec) {
   (first, second) = @segment(index)
   (first.center, second.center)
+}
+
+pub fn Shape.line_bounds(self, index: Int) -> Rect {
+  (first, second) = @segment(index)
+  with_centers(spot(first.center), [second])
 }
 
 pub fn Shape.center(self, index: Int) -> Vec { @discs[index].center }
@@ -242,7 +265,7 @@ fn with_centers(box: Rect, discs: [Disc]) -> Rect {
 
 fn spot(at: Vec) -> Rect { Rect { min_x: at.x, min_y: at.y, max_x: at.x, max_y: at.y } }
 
-fn diagonal(box: Rect) -> F64 { vec2(box.max_x - box.min_x, box.max_y - box.min_y).length() }
+pub fn diagonal(box: Rect) -> F64 { vec2(box.max_x - box.min_x, box.max_y - box.min_y).length() }
 
 // Returns the length of a span's center line.
 pub fn Shape.length_of(self, span: Span) -> F64 {
