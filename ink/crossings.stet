@@ -163,7 +163,10 @@ fn Pair.rests_on(edit self, index: Int, near: Rect) -> List<Meeting> {
   for which in 0..@rests.size {
     other_position = @other.ends[which]
     if which > 0 and other_position == @other.ends[which - 1] { continue }
-    end = @other.disc_at(other_position)
+
+    // An end that's on the center line has to rest there, since it isn't taken to cross it.
+    var end = @other.disc_at(other_position)
+    end.radius += @precision
     if not end.bounds().overlaps(near) { continue }
     pass = @own_passes[which] else own_pass(@other, other_position, @shape)
     @own_passes[which] = pass

@@ -180,3 +180,13 @@ test "a slanted hairline that was trimmed at an upright one still stops it" {
     expect erase(once, trim, [(x, -20.0)]).strokes.map(piece => piece.id) == ["wall", "rail"]
   }
 }
+
+test "a very long hairline that was trimmed at a short one still stops it" {
+  for step in 0..100 {
+    wall = line("wall", [(70.0 + F64(step) / 7.0, -20.0), (83.3, 90.1)], width: 0.0)
+    thin = line("rail", [(-1e10, -3.3e8), (100.7, 3.3)], width: 0.0)
+    once = erase([wall, thin], trim, [(99.0, 3.0)]).strokes
+    end = wall.points()[0]
+    expect erase(once, trim, [(end.x, end.y)]).strokes.map(piece => piece.id) == ["wall", "rail"]
+  }
+}
