@@ -335,6 +335,8 @@ Fitting:
 - That an area is no larger than it has to be, and what `strokes_in` returns for one.
 
 Those have examples, and are compared on random pages with a slow model that shares no geometry with
-the package (model, redraw, crumbs, history, fit_model and view_model, in tests/). The comparison of
-other kinds of point data, such as lists, maps and variants, is only tested too. test/hidden_data.sh
-checks that data with private fields doesn't compile without its line.
+the package (model, lattice, redraw, crumbs, history, fit_model and view_model, in tests/). Random
+trims also check that a trembling line goes wholly, and that it makes no difference to reverse a
+stroke or paste it in place. The comparison of other kinds of point data, such as lists, maps and
+variants, is only tested too. test/hidden_data.sh checks that data with private fields doesn't compile
+without its line.

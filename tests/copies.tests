@@ -1,4 +1,4 @@
-// A stroke that's drawn again in the same place looks no different, so it should trim the same.
+// A stroke looks no different if it's reversed or drawn again in place, so it should trim the same.
 import eraser { Eraser, Point, erase }
 import random { Rng }
 import ./model { point_at }
@@ -33,6 +33,8 @@ fn expect_same_trim(page: Scene, others: [Traced], id: Int) {
   tool = Eraser { mode: :trim, radius: page.radius, crumb_length: 1e-6 }
   wanted = stretches(erase(page.strokes, tool, page.path).strokes, id)
   found = stretches(erase(others, tool, page.path).strokes, id)
+    .map(((a, b)) => (min(a, b), max(a, b)))
+    .sorted_by(((start, _)) => start)
   expect found.size == wanted.size
   for index, (start, end) in found {
     expect start.is_near(wanted[index].0, 1e-9) and end.is_near(wanted[index].1, 1e-9)
@@ -58,4 +60,20 @@ test "a copy in place makes no difference to a trim, even if it's reversed or re
 
 test "a copy makes no difference to a loop that's exactly as long as the limit" {
   expect_copies_ignored(15366, :on_grid)
+}
+
+test "a trim takes the same ink whichever way the strokes were drawn" (seed: Int, kind: Kind) {
+  var rng = random.new(seed)
+  page = page_of(kind, seed)
+  for stroke in page.strokes {
+    turned = page.strokes.map(other => {
+      if rng.chance(0.5) {
+        Traced.new(other.id, other.points().reversed(), other.is_locked)
+      } else {
+        other
+      }
+    })
+
+    expect_same_trim(page, turned, stroke.id)
+  }
 }
