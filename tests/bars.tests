@@ -2,9 +2,6 @@
 import eraser { Change, Eraser, NoData, erase }
 import ./drawing { Line, line }
 
-pub const whole = Eraser { mode: :whole, radius: 2.0 }
-pub const cut = Eraser { mode: :cut, radius: 2.0 }
-
 pub fn part_of_bar(n: Int, from: F64, to: F64) -> Line {
   line("{n}", [(from, 20.0 * F64(n)), (to, 20.0 * F64(n))])
 }

@@ -1,12 +1,9 @@
 // Checks trims where two center lines meet without plainly crossing.
-import eraser { Eraser, erase }
+import eraser { erase }
 import math { pi }
 import random { Rng }
 import ./drawing { Line, described, line }
-
-const trim = Eraser { mode: :trim, radius: 2.0 }
-
-fn tapped(page: [Line], x: F64, y: F64) -> Text { described(erase(page, trim, [(x, y)]).strokes) }
+import ./erasers { tapped, trim }
 
 fn stem() -> Line { line("stem", [(0.0, 0.0), (0.0, 100.0)]) }
 

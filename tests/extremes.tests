@@ -1,6 +1,7 @@
 import eraser { Eraser, Mode, NoData, Point, Rect, erase, erase_in_view }
 import random { Rng }
 import ./drawing { Line, described, line, point }
+import ./erasers { wide_cut }
 import ./scenes { Traced, scene, stretches }
 
 test "the units and the origin make no difference" (seed: Int, mode: Mode) {
@@ -87,7 +88,7 @@ test "a swipe cuts a stroke where they cross, however long either is" (seed: Int
   (heading, turn) = (7.0 * rng.float(), 0.3 + 2.5 * rng.float())
   stroke = line("a", ends(heading, each(1e3, 1e6, 1e9, 1e12), 0.1 + 0.9 * rng.float()))
   swipe = ends(heading + turn, each(1e3, 1e6, 1e9, 1e12), 0.1 + 0.9 * rng.float())
-  [a, b] = erase([stroke], Eraser { mode: :cut, radius: 4.0, crumb_length: 0.0 }, swipe).strokes
+  [a, b] = erase([stroke], Eraser { ..wide_cut, crumb_length: 0.0 }, swipe).strokes
     else panic("two pieces are left")
   for end in [a.points()[1], b.points()[0]] {
     expect (end.x.hypot(end.y) * turn.sin()).is_near(5.0, 2e-3)

@@ -1,7 +1,8 @@
 // Compares fits with a slow model of the rules, on random pages after random edits.
-import eraser { Change, Eraser, NoData, SkipReason, erase }
+import eraser { Change, NoData, SkipReason, erase }
 import random { Rng }
 import ./drawing { Line, described, line }
+import ./erasers { cut }
 import ./rows { are_same, bar, drawn_page, edit_page, expect_no_doubled_ink, gesture }
 
 type Edits = Change<Text, NoData>
@@ -162,15 +163,15 @@ test "a fit agrees with the model, and so does a fit of a fitted change" (seed: 
 
 test "a fit agrees with the model where strokes and pieces are just like others" (seed: Int) {
   var rng = random.new(seed)
-  (tool, path) = (Eraser { mode: :cut, radius: 2.0 }, [(50.0, 20.0)])
+  path = [(50.0, 20.0)]
   touched = [
     bar(1, 1),
     line("1", [(0.0, 20.0), (100.0, 20.0), (0.0, 20.0), (100.0, 20.0)]),
     line("1", [(50.0, 20.0)]),
   ]
-  kinds = touched + erase(touched, tool, path).strokes + [bar(2, 2), bar(3, 3)]
+  kinds = touched + erase(touched, cut, path).strokes + [bar(2, 2), bar(3, 3)]
   originals = List.filled_by(1 + rng.below(7), _ => kinds[rng.below(kinds.size)])
-  expect_fits_as_modeled(edit rng, originals, erase(originals, tool, path).change)
+  expect_fits_as_modeled(edit rng, originals, erase(originals, cut, path).change)
 }
 
 test "no order of fitted gestures, undos and redos doubles ink or alters other ids" (seed: Int) {

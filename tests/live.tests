@@ -1,5 +1,6 @@
-import eraser { Eraser, Gesture, NoData, Rect }
+import eraser { Gesture, NoData, Rect }
 import ./drawing { Line, described, line }
+import ./erasers { wide_cut }
 
 const everywhere = Rect { min_x: -1e3, min_y: -1e3, max_x: 1e3, max_y: 1e3 }
 
@@ -11,9 +12,7 @@ fn page() -> List<Line> {
   ]
 }
 
-fn start() -> Gesture<Text, NoData> {
-  Gesture<Text, NoData>.new(page(), Eraser { mode: :cut, radius: 4.0 })
-}
+fn start() -> Gesture<Text, NoData> { Gesture<Text, NoData>.new(page(), wide_cut) }
 
 test "a move's area is redrawn from just the strokes and pieces that reach it" {
   var gesture = start()

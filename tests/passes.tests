@@ -1,11 +1,8 @@
 // Checks that an end stops a trim once on each pass that a stroke makes by it.
 import eraser { Eraser, erase }
 import random { Rng }
-import ./drawing { Line, described, line, point }
-
-const trim = Eraser { mode: :trim, radius: 2.0 }
-
-fn tapped(page: [Line], x: F64, y: F64) -> Text { described(erase(page, trim, [(x, y)]).strokes) }
+import ./drawing { Line, line, point }
+import ./erasers { tapped, trim }
 
 // How far a hand has gone, from 0 to 1, when the fraction t of its time has passed.
 fn eased(t: F64) -> F64 { 10.0 * t.powi(3) - 15.0 * t.powi(4) + 6.0 * t.powi(5) }

@@ -2,9 +2,7 @@
 import eraser { Eraser, erase }
 import random { Rng }
 import ./drawing { Line, described, line }
-
-const trim = Eraser { mode: :trim, radius: 2.0 }
-const cut = Eraser { mode: :cut, radius: 2.0 }
+import ./erasers { cut, trim }
 
 fn paused_line(lead_in: [(F64, F64)] = []) -> Line {
   var corners = copy lead_in

@@ -1,7 +1,8 @@
 // Checks that a trim stops where another stroke ends on this one, by the ink that a user sees.
-import eraser { Eraser, NoData, Point, erase }
+import eraser { NoData, Point, erase }
 import random { Rng }
 import ./drawing { Line, point }
+import ./erasers { trim }
 
 // A bar along the x axis from 0 to 100, whose pen pauses, swells and thins around the middle.
 fn uneven_bar(edit rng: Rng) -> Line {
@@ -49,7 +50,7 @@ test "a stem or a dot stops a trim just if its ink touches the bar's" (seed: Int
   if rng.chance(0.5) { points.reverse() }
 
   page = [bar, Line.new("stem", points)]
-  erasure = erase(page, Eraser { mode: :trim, radius: 2.0 }, [(each(0.0, 100.0), 0.0)])
+  erasure = erase(page, trim, [(each(0.0, 100.0), 0.0)])
   pieces = erasure.strokes.filter(piece => piece.id == "bar")
   if gap(bar, cap) > 0.05 { expect pieces.is_empty() }
   if gap(bar, cap) < -0.05 {
@@ -86,8 +87,7 @@ test "any corner can be tidied in two gestures, wherever it is" (seed: Int, is_h
     line_through(edit rng, "second", x, y, second, width),
   ].list()
   for (dx, dy) in [first, second] {
-    page =
-      erase(page, Eraser { mode: :trim, radius: 2.0 }, [(x - 15.0 * dx, y - 15.0 * dy)]).strokes
+    page = erase(page, trim, [(x - 15.0 * dx, y - 15.0 * dy)]).strokes
   }
 
   expect page.map(piece => piece.id) == ["first", "second"]

@@ -1,8 +1,9 @@
 // Point data that holds a NaN isn't equal to itself, and still has to be told from other data.
-import eraser { Eraser, Point, PointData, Same, StaleChange, Stroke, erase }
+import eraser { Point, PointData, Same, StaleChange, Stroke, erase }
 import half { BF16, F16 }
 import sorted { SortedMap, SortedSet }
 import time
+import ./erasers { wide_cut }
 
 type Grip = loose | firm(F64, Int)
 
@@ -29,8 +30,7 @@ fn with_data<Data: PointData>(stroke: Stroke<Int, Data>, data: Data) -> Stroke<I
 // Cuts a stroke, rebuilds its first piece with other data, and undoes the cut.
 fn undo_after_edit<Data: PointData>(data: Data, edited: Data) {
   points = [0.0, 100.0].map(x => Point { x, y: 0.0, width: 2.0, data })
-  erasure =
-    erase([Stroke<Int, Data>.new(1, points)], Eraser { mode: :cut, radius: 4.0 }, [(50.0, 0.0)])
+  erasure = erase([Stroke<Int, Data>.new(1, points)], wide_cut, [(50.0, 0.0)])
   var strokes = erasure.strokes
   strokes[0] = with_data(strokes[0], edited)
   erasure.change.undo(edit strokes)

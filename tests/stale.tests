@@ -1,7 +1,8 @@
 // Undoes and redoes a change out of turn, or after other edits to the page.
 import eraser { Change, NoData, StaleChange }
-import ./bars { bars, cut, part_of_bar, tap, whole }
+import ./bars { bars, part_of_bar, tap }
 import ./drawing { Line, described }
+import ./erasers { cut, whole }
 
 fn expect_refused(change: Change<Text, NoData>, page: [Line]) {
   var strokes = copy page

@@ -1,16 +1,10 @@
 import eraser { Eraser, erase }
 import ./drawing { Line, described, line, point }
-
-const trim = Eraser { mode: :trim, radius: 2.0 }
+import ./erasers { left, trim }
 
 fn rail() -> Line { line("rail", [(0.0, 0.0), (100.0, 0.0)]) }
 
 fn post(x: F64) -> Line { line("post", [(x, -20.0), (x, 20.0)]) }
-
-// Describes what's left of the first stroke after trimming along a path.
-fn left(page: [Line], path: [(F64, F64)], tool: Eraser = trim) -> Text {
-  described(erase(page, tool, path).strokes.filter(piece => piece.id == page[0].id))
-}
 
 test "a tap trims back to the nearest crossing on each side" {
   page = [rail(), post(80.0), post(10.0), post(60.0), post(30.0)]

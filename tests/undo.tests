@@ -1,7 +1,7 @@
 import eraser { Eraser, Point, PointData, Rect, StaleChange, Stroke, erase }
-import ./drawing { Line, described, line, point }
+import ./drawing { Line, described, line }
+import ./erasers { whole }
 
-const whole = Eraser { mode: :whole, radius: 2.0 }
 const across_the_top: List<(F64, F64)> = [(-50.0, 0.0), (50.0, 0.0)]
 
 // A swipe across the top touches b and d.

@@ -1,8 +1,9 @@
 import eraser {
   Eraser, Erasure, Gesture, InvalidEraser, InvalidView, Mode, NoData, Rect, erase, erase_in_view,
 }
-import ./bars { bars, cut, part_of_bar, whole }
+import ./bars { bars, part_of_bar }
 import ./drawing { Line, described, line }
+import ./erasers { cut, trim, whole }
 
 const view = Rect { min_x: 10.0, min_y: 10.0, max_x: 60.0, max_y: 50.0 }
 
@@ -65,9 +66,7 @@ test "a whole stroke goes, though it runs out of the view" {
 
 test "a trim runs out of the view, and stops at a crossing there" {
   post = line("9", [(80.0, 0.0), (80.0, 30.0)])
-  erasure = erase_in_view(bars([1, 2, 3]) + [post], Eraser { mode: :trim, radius: 2.0 }, view, [
-    (30.0, 20.0),
-  ])
+  erasure = erase_in_view(bars([1, 2, 3]) + [post], trim, view, [(30.0, 20.0)])
   expect described(erasure.strokes)
     == described([part_of_bar(1, 80.0, 100.0)] + bars([2, 3]) + [post])
 }

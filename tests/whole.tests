@@ -1,7 +1,6 @@
 import eraser { Eraser, Gesture, NoData, Rect, erase }
 import ./drawing { Line, described, line }
-
-const whole = Eraser { mode: :whole, radius: 2.0 }
+import ./erasers { whole }
 
 fn fence() -> List<Line> {
   [
