@@ -2,7 +2,7 @@
 import eraser { erase }
 import math { pi }
 import random { Rng }
-import ./drawing { Line, described, line }
+import ./drawing { Line, described, ends_of, line }
 import ./erasers { tapped, trim }
 
 fn stem() -> Line { line("stem", [(0.0, 0.0), (0.0, 100.0)]) }
@@ -68,8 +68,7 @@ test "center lines that meet at one spot stop a trim just if one goes through th
   goes_through = [c, d].count(hour => min(a, b) < hour < max(a, b)) == 1
   expect left.size == Int(goes_through)
   for piece in left {
-    ends = [piece.points().first(), piece.points().last()]
-    expect ends.any(end => end is some(at) and (at.x - dial.x).hypot(at.y - dial.y) < 1e-6)
+    expect ends_of(piece).any(at => (at.x - dial.x).hypot(at.y - dial.y) < 1e-6)
   }
 }
 

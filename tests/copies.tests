@@ -1,6 +1,7 @@
 // A stroke looks no different if it's reversed or drawn again in place, so it should trim the same.
 import eraser { Eraser, Point, erase }
 import random { Rng }
+import ./drawing { ends_of }
 import ./model { point_at }
 import ./scenes { Place, Scene, Traced, scene, stretches, with_pauses }
 
@@ -14,7 +15,7 @@ fn page_of(kind: Kind, seed: Int) -> Scene {
 // Adds points to a stroke's line, but not near its ends, where one might count as an end too.
 fn resampled(edit rng: Rng, stroke: Traced) -> List<Point<Place>> {
   points = stroke.points()
-  ends = [points[0], points[points.size - 1]]
+  ends = ends_of(stroke)
   var found: List<Point<Place>> = [points[0]]
   for index in 1..points.size {
     extra = point_at(stroke, F64(index) - rng.float())

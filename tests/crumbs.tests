@@ -1,7 +1,7 @@
 import eraser { Eraser, Mode, erase }
-import ./drawing { Line, described, line, point }
+import ./drawing { Line, are_same, described, ends_of, line, point }
 import ./erasers { wide_cut }
-import ./model { are_same, size_between }
+import ./model { size_between }
 import ./scenes { scene, with_pauses }
 
 fn rule() -> List<Line> { [line("a", [(0.0, 0.0), (64.0, 0.0)])] }
@@ -70,7 +70,7 @@ test "a gesture drops exactly the small pieces of the strokes that it touched" (
   with_crumbs = erase(page.strokes, Eraser { ..tool, crumb_length: 0.0 }, page.path)
   wanted = with_crumbs.strokes.filter(piece => {
     original = page.strokes[piece.id]
-    (first, last) = (piece.points()[0], piece.points()[piece.points().size - 1])
+    [first, last] = ends_of(piece)
     size = size_between(original, first.data.position, last.data.position)
     widest = original.points().map(at => at.width).max() else panic("a stroke has a point")
     are_same([piece], [original]) or size > (tool.crumb_length else widest / 2.0)

@@ -1,5 +1,5 @@
-// Short ways for tests to draw strokes.
-import eraser { NoData, Point, Stroke }
+// Short ways for tests to draw strokes, and to look at them.
+import eraser { NoData, Point, PointData, Stroke }
 
 pub type Line = Stroke<Text, NoData>
 
@@ -19,4 +19,26 @@ pub fn described(strokes: [Line]) -> Text {
       "{stroke.id} {corners.join(" ")}"
     })
     .join("; ")
+}
+
+// This doesn't use `is_same_as`, which is a part of what's being tested.
+pub fn are_same<Id: Key + Copy + Owned, Data: PointData>(
+  a: [Stroke<Id, Data>],
+  b: [Stroke<Id, Data>],
+) -> Bool {
+  a.map(stroke => (stroke.id, stroke.is_locked, copy stroke.points()))
+    == b.map(stroke => (stroke.id, stroke.is_locked, copy stroke.points()))
+}
+
+// Builds each stroke again from its parts, as a save and a load would.
+pub fn reloaded(strokes: [Line]) -> List<Line> {
+  strokes.map(saved => Line.new(saved.id, saved.points(), saved.is_locked))
+}
+
+// Returns a stroke's first and last points.
+pub fn ends_of<Id: Key + Copy + Owned, Data: PointData>(
+  stroke: Stroke<Id, Data>,
+) -> [Point<Data>; 2] {
+  points = stroke.points()
+  [points[0], points[points.size - 1]]
 }

@@ -1,9 +1,8 @@
 // Fits changes and their reverses to pages that have moved on.
 import eraser { Change, NoData, Rect, StaleChange, erase }
 import ./bars { bars, part_of_bar, tap }
-import ./drawing { Line, described }
+import ./drawing { Line, are_same, described }
 import ./erasers { cut, whole }
-import ./rows { are_same }
 
 // Like `bars`, but a number that's repeated is a bar that was cut at x = 50.
 fn page_of(numbers: [Int]) -> List<Line> {

@@ -1,9 +1,9 @@
 // Compares fits with a slow model of the rules, on random pages after random edits.
 import eraser { Change, NoData, SkipReason, erase }
 import random { Rng }
-import ./drawing { Line, described, line }
+import ./drawing { Line, are_same, described, line, reloaded }
 import ./erasers { cut }
-import ./rows { are_same, bar, drawn_page, edit_page, expect_no_doubled_ink, gesture }
+import ./rows { bar, drawn_page, edit_page, expect_no_doubled_ink, gesture }
 
 type Edits = Change<Text, NoData>
 
@@ -107,10 +107,6 @@ fn move_on(edit rng: Rng, edit page: List<Line>, other_version: [Line]) {
     2 => page = gesture(edit rng, page).strokes
     else => edit_page(edit rng, edit page, other_version)
   }
-}
-
-fn reloaded(strokes: [Line]) -> List<Line> {
-  strokes.map(saved => Line.new(saved.id, saved.points(), saved.is_locked))
 }
 
 fn saved_and_loaded(take change: Edits) -> Edits {

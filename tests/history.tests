@@ -1,8 +1,8 @@
 // Checks undos and redos on random pages, after random edits and in any order.
 import eraser { Change, Erasure, NoData, StaleChange }
 import random
-import ./drawing { Line }
-import ./rows { are_same, drawn_page, edit_page, expect_no_doubled_ink, gesture, row_of }
+import ./drawing { Line, are_same }
+import ./rows { drawn_page, edit_page, expect_no_doubled_ink, gesture, row_of }
 
 test "no order of gestures, undos and redos doubles ink" (seed: Int) {
   var rng = random.new(seed), changes = List<Change<Text, NoData>>()

@@ -1,6 +1,7 @@
 // Checks random gestures against a slow model, which measures the ink spot by spot. It shares no
 // geometry with the package.
 import eraser { Eraser, Mode, Point, Rect, erase }
+import ./drawing { are_same }
 import ./scenes { Place, Scene, Traced, scene, stretches, with_pauses }
 
 // The model has no opinion of ink that's this close to the eraser's edge.
@@ -58,11 +59,6 @@ fn is_near(a: Point<Place>, b: Point<Place>) -> Bool {
     and a.y.is_near(b.y, 1e-9)
     and a.width.is_near(b.width, 1e-9)
     and a.pressure.is_near(b.pressure, 1e-9)
-}
-
-pub fn are_same(a: [Traced], b: [Traced]) -> Bool {
-  a.map(stroke => (stroke.id, stroke.is_locked, copy stroke.points()))
-    == b.map(stroke => (stroke.id, stroke.is_locked, copy stroke.points()))
 }
 
 test "no touched ink is left, and all that's lost is redrawn" (
@@ -254,7 +250,7 @@ fn meetings(stroke: Traced, other: Traced) -> List<(F64, F64)> {
     }
   }
 
-  for end in ends_of(other) {
+  for end in ends_and_caps(other) {
     for pass in passes(stroke, end) {
       is_own = other.id == stroke.id and pass.has(end)
       if is_own or not is_touching(stroke, pass, end) { continue }
@@ -312,7 +308,7 @@ fn greatest_width(stroke: Traced) -> F64 {
 fn distance(a: Point<Place>, b: Point<Place>) -> F64 { (a.x - b.x).hypot(a.y - b.y) }
 
 // Lists a stroke's first and last points, and the points nearby whose ink hides theirs.
-fn ends_of(stroke: Traced) -> List<Point<Place>> {
+fn ends_and_caps(stroke: Traced) -> List<Point<Place>> {
   [copy stroke.points(), stroke.points().reversed()].flat_map(inward => {
     var cap = inward[0]
     for point in inward {

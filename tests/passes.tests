@@ -1,7 +1,7 @@
 // Checks that an end stops a trim once on each pass that a stroke makes by it.
 import eraser { Eraser, erase }
 import random { Rng }
-import ./drawing { Line, line, point }
+import ./drawing { Line, ends_of, line, point }
 import ./erasers { tapped, trim }
 
 // How far a hand has gone, from 0 to 1, when the fraction t of its time has passed.
@@ -129,7 +129,7 @@ test "a trim stops at the spot nearest to a T's stem, however uneven the bar is"
   page = [line("bar", corners, width: 20.0), line("stem", [(x, -90.0), (x, y)], width: 20.0)]
   tap = each(10.0, 190.0)
   [piece, _] = erase(page, trim, [(tap, 0.0)]).strokes else panic("both strokes are left")
-  end = piece.points()[if tap < x { 0 } else { piece.points().size - 1 }]
+  end = ends_of(piece)[if tap < x { 0 } else { 1 }]
   for index in 1..corners.size {
     ((x1, y1), (x2, y2)) = (corners[index - 1], corners[index])
     for t in [0.0, 0.25, 0.5, 0.75] {

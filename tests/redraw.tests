@@ -1,7 +1,8 @@
 // Checks each move of a random gesture by comparing the page before it with the page after it.
 import eraser { Eraser, Gesture, Mode, Point, Rect }
 import random
-import ./model { are_same, covers, holds, point_at, spots }
+import ./drawing { are_same }
+import ./model { covers, holds, point_at, spots }
 import ./scenes { Place, Scene, Traced, scene, stretches }
 
 // Adds samples along the path, so that most moves bite into what an earlier one left.

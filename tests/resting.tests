@@ -1,7 +1,7 @@
 // Checks that a trim stops where another stroke ends on this one, by the ink that a user sees.
 import eraser { NoData, Point, erase }
 import random { Rng }
-import ./drawing { Line, point }
+import ./drawing { Line, ends_of, point }
 import ./erasers { trim }
 
 // A bar along the x axis from 0 to 100, whose pen pauses, swells and thins around the middle.
@@ -55,8 +55,7 @@ test "a stem or a dot stops a trim just if its ink touches the bar's" (seed: Int
   if gap(bar, cap) > 0.05 { expect pieces.is_empty() }
   if gap(bar, cap) < -0.05 {
     expect pieces.size == 1
-    ends = [pieces[0].points().first(), pieces[0].points().last()]
-    expect ends.any(end => end is some(at) and (at.x - cap.x).abs() <= cap.width / 2.0)
+    expect ends_of(pieces[0]).any(at => (at.x - cap.x).abs() <= cap.width / 2.0)
   }
 }
 
@@ -92,7 +91,6 @@ test "any corner can be tidied in two gestures, wherever it is" (seed: Int, is_h
 
   expect page.map(piece => piece.id) == ["first", "second"]
   for piece in page {
-    ends = [piece.points().first(), piece.points().last()]
-    expect ends.any(end => end is some(at) and (at.x - x).hypot(at.y - y) < 0.01)
+    expect ends_of(piece).any(at => (at.x - x).hypot(at.y - y) < 0.01)
   }
 }

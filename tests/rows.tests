@@ -2,7 +2,7 @@
 // from the others that have its id.
 import eraser { Eraser, Erasure, Mode, NoData, Point, erase }
 import random { Rng }
-import ./drawing { Line, line }
+import ./drawing { Line, line, reloaded }
 
 pub fn bar(id: Int, row: Int) -> Line {
   line("{id}", [(0.0, 20.0 * F64(row)), (100.0, 20.0 * F64(row))])
@@ -28,11 +28,6 @@ pub fn gesture(edit rng: Rng, page: [Line]) -> Erasure<Text, NoData> {
   erase(page, Eraser { mode, radius: 2.0 }, path)
 }
 
-pub fn are_same(a: [Line], b: [Line]) -> Bool {
-  a.map(at => (at.id, at.is_locked, copy at.points()))
-    == b.map(at => (at.id, at.is_locked, copy at.points()))
-}
-
 type Edit = reload | lock | shift | swap | restack | replace | restore | delete
 
 // Makes one edit. The strokes that it restores come from another version of the page.
@@ -41,7 +36,7 @@ pub fn edit_page(edit rng: Rng, edit page: List<Line>, other_version: [Line]) {
   (at, to) = (rng.below(page.size), rng.below(page.size))
   stroke = page[at]
   match Edit.all[rng.below(Edit.all.size)] {
-    :reload => page = page.map(saved => Line.new(saved.id, saved.points(), saved.is_locked))
+    :reload => page = reloaded(page)
     :lock => page[at].is_locked = true
     :shift => page[at] =
       Line.new(stroke.id, stroke.points().map(point => Point { ..point, x: point.x + 1.0 }))

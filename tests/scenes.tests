@@ -1,6 +1,7 @@
 // Random pages and paths, whose points say where on their original stroke they are.
 import eraser { Point, PointData, Stroke }
 import random { Rng }
+import ./drawing { ends_of }
 
 // At an original's own points this is their index, so a piece shows which stretch it came from.
 pub data Place { position: F64 }
@@ -92,7 +93,7 @@ fn number(edit rng: Rng, most: Int, is_on_grid: Bool) -> F64 {
 // Returns the stretches of an original stroke that its pieces cover.
 pub fn stretches(pieces: [Traced], id: Int) -> List<(F64, F64)> {
   pieces.filter(piece => piece.id == id).map(piece => {
-    points = piece.points()
-    (points[0].data.position, points[points.size - 1].data.position)
+    [first, last] = ends_of(piece)
+    (first.data.position, last.data.position)
   })
 }

@@ -1,5 +1,5 @@
 import eraser { Eraser, Point, PointData, Rect, StaleChange, Stroke, erase }
-import ./drawing { Line, described, line }
+import ./drawing { Line, described, line, reloaded }
 import ./erasers { whole }
 
 const across_the_top: List<(F64, F64)> = [(-50.0, 0.0), (50.0, 0.0)]
@@ -94,7 +94,7 @@ test "an undo won't overwrite a piece that differs in one number of one point" {
 
 test "an undo accepts pieces that were saved and loaded again" {
   erasure = erase(page(), Eraser { ..whole, mode: :cut }, [(-50.0, 10.0), (50.0, 10.0)])
-  var strokes = erasure.strokes.map(piece => Line.new(piece.id, piece.points()))
+  var strokes = reloaded(erasure.strokes)
   erasure.change.undo(edit strokes)
   expect described(strokes) == described(page())
 }

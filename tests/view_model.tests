@@ -1,7 +1,8 @@
 // Checks random gestures in a view against the slow model, and against gestures with no view.
 import eraser { Eraser, Gesture, Mode, Rect, erase, erase_in_view }
 import random
-import ./model { are_same, covers, doubt, gap, holds, spots }
+import ./drawing { are_same }
+import ./model { covers, doubt, gap, holds, spots }
 import ./scenes { Place, Scene, scene, stretches }
 
 // One view in five has no width, and one in five no height.
