@@ -11,6 +11,11 @@ pub fn line(id: Str, corners: [(F64, F64)], width: F64 = 2.0, is_locked: Bool = 
   Line.new(id, corners.map(((x, y)) => point(x, y, width)), is_locked)
 }
 
+// A level line, and an upright one that crosses it.
+pub fn rail() -> Line { line("rail", [(0.0, 0.0), (100.0, 0.0)]) }
+
+pub fn post(x: F64) -> Line { line("post", [(x, -20.0), (x, 20.0)]) }
+
 // Lists each stroke's id and points, as in "a 0,0 4.5,0; b 1,1", to six places.
 pub fn described(strokes: [Line]) -> Text {
   strokes

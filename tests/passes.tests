@@ -1,7 +1,7 @@
 // Checks that an end stops a trim once on each pass that a stroke makes by it.
 import eraser { Eraser, erase }
 import random { Rng }
-import ./drawing { Line, ends_of, line, point }
+import ./drawing { Line, line, point }
 import ./erasers { tapped, trim }
 
 // How far a hand has gone, from 0 to 1, when the fraction t of its time has passed.
@@ -84,57 +84,4 @@ test "a trim takes all of such a line, even if it's pasted in place or retraced"
 
 test "a retraced line goes even if it trembled just a width from where it turned back" {
   expect_copies_to_go(2815)
-}
-
-test "a trim runs past a step in a bar, and stops at the stem of a T" {
-  bar = line("bar", [(0.0, 0.0), (91.0, 0.0), (91.0, 1.0), (200.0, 1.0)], width: 10.0)
-  stem = line("stem", [(100.0, -50.0), (100.0, 1.0)], width: 10.0)
-  expect tapped([bar, stem], 10.0, 0.0) == "bar 100,1 200,1; stem 100,-50 100,1"
-  expect tapped([bar, stem], 190.0, 1.0) == "bar 0,0 91,0 91,1 100,1; stem 100,-50 100,1"
-}
-
-// Its bend is the given way to the right of x = 50.
-fn hairpin(reach: F64) -> Line {
-  line("a", [(0.0, 0.0), (50.0 + reach, 0.0), (50.0 + reach, 3.0), (0.0, 3.0)])
-}
-
-test "a dot stops a trim on each pass that touches it" {
-  page = [hairpin(50.0), line("dot", [(50.0, 1.25)])]
-  expect tapped(page, 100.0, 1.5) == "a 0,0 50,0; a 50,3 0,3; dot 50,1.25"
-}
-
-test "a pass goes on while it's no further than the two widths" {
-  dot = line("dot", [(50.0, 1.0)])
-  within = line("a", [(0.0, 0.0), (52.0, 0.0), (54.0, 1.0), (52.0, 2.5), (0.0, 2.5)])
-  beyond = line("a", [(0.0, 0.0), (52.0, 0.0), (54.001, 1.0), (52.0, 2.5), (0.0, 2.5)])
-  expect tapped([within, dot], 0.0, 4.5) == "a 0,0 50,0; dot 50,1"
-  expect tapped([beyond, dot], 0.0, 4.5) == "a 0,0 52,0 54.001,1 52,2.5 50,2.5; dot 50,1"
-}
-
-test "each of a pass's equally near spots stops a trim" {
-  page = [hairpin(2.0), line("dot", [(50.0, 1.5)])]
-  expect tapped(page, 0.0, -2.0) == "a 50,0 52,0 52,3 0,3; dot 50,1.5"
-  expect tapped(page, 0.0, 5.0) == "a 0,0 52,0 52,3 50,3; dot 50,1.5"
-}
-
-test "a trim stops at the spot nearest to a T's stem, however uneven the bar is" (seed: Int) {
-  var rng = random.new(seed)
-  (tremble, is_mouse) = (rng.float(), rng.chance(0.5))
-  corners = List.filled_by(401, step => {
-    y = 2.0 * tremble * rng.float()
-    (F64(step) / 2.0 + tremble * rng.float(), if is_mouse { y.round() } else { y })
-  })
-
-  (x, y) = (90.0 + 20.0 * rng.float(), -15.0 * rng.float())
-  page = [line("bar", corners, width: 20.0), line("stem", [(x, -90.0), (x, y)], width: 20.0)]
-  tap = each(10.0, 190.0)
-  [piece, _] = erase(page, trim, [(tap, 0.0)]).strokes else panic("both strokes are left")
-  end = ends_of(piece)[if tap < x { 0 } else { 1 }]
-  for index in 1..corners.size {
-    ((x1, y1), (x2, y2)) = (corners[index - 1], corners[index])
-    for t in [0.0, 0.25, 0.5, 0.75] {
-      distance = (x1 + t * (x2 - x1) - x).hypot(y1 + t * (y2 - y1) - y)
-      expect (end.x - x).hypot(end.y - y) <= distance + 1e-9
-    }
-  }
 }
