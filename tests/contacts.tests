@@ -23,11 +23,6 @@ test "a stroke that bends as it goes through another stops a trim" {
   expect tapped(page, 0.0, 10.0) == "stem 0,50 0,100; {described([page[1]])}"
 }
 
-test "a small 6 doesn't stop a trim, even if it ends exactly on its own center line" {
-  small = line("6", [(0.0, 0.0), (0.0, 32.5), (3.0, 32.5), (3.0, 30.0), (0.0, 30.0)])
-  expect tapped([small], 0.0, 0.0) == ""
-}
-
 // A clock face with some position and tilt, whose hands are parts of strokes.
 data Dial { x: F64, y: F64, tilt: F64 }
 

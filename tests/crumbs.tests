@@ -1,6 +1,6 @@
 import eraser { Eraser, Mode, erase }
-import ./drawing { Line, are_same, described, ends_of, line, point }
-import ./erasers { wide_cut }
+import ./drawing { Line, are_same, described, ends_of, line, paused_line, point }
+import ./erasers { cut, wide_cut }
 import ./model { size_between }
 import ./scenes { scene, with_pauses }
 
@@ -43,6 +43,15 @@ test "a piece is measured by the ground that it covers, and not from end to end 
   expect described(pieces) == "a 0,0 0,9 0.5,0 1,0; a 11,0 64,0"
   expect described(erase([hook], Eraser { ..wide_cut, crumb_length: 9.06 }, [(6.0, 0.0)]).strokes)
     == "a 11,0 64,0"
+}
+
+test "what a cut leaves of a pause is a crumb or not by its size" {
+  swipe: List<(F64, F64)> = [(3.5, 0.0), (60.0, 0.0)]
+  expect erase([paused_line()], cut, swipe).strokes.is_empty()
+  expect erase([paused_line()], Eraser { ..cut, crumb_length: 0.6 }, swipe).strokes.is_empty()
+
+  left = erase([paused_line()], Eraser { ..cut, crumb_length: 0.5 }, swipe).strokes
+  expect left.size == 1 and described(left).ends_with(" 0,0.2 0,0 0.5,0")
 }
 
 test "a dot or a short stroke that wasn't touched is never a crumb" {

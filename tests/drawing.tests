@@ -16,6 +16,16 @@ pub fn rail() -> Line { line("rail", [(0.0, 0.0), (100.0, 0.0)]) }
 
 pub fn post(x: F64) -> Line { line("post", [(x, -20.0), (x, 20.0)]) }
 
+// A line to (50, 0), whose pen trembles in a square of side 0.2 at the origin.
+pub fn paused_line(lead_in: [(F64, F64)] = []) -> Line {
+  var corners = copy lead_in
+  for _ in 0..10 {
+    corners.extend([(0.0, 0.0), (0.2, 0.0), (0.2, 0.2), (0.0, 0.2)])
+  }
+
+  line("a", corners + [(0.0, 0.0), (50.0, 0.0)])
+}
+
 // Lists each stroke's id and points, as in "a 0,0 4.5,0; b 1,1", to six places.
 pub fn described(strokes: [Line]) -> Text {
   strokes

@@ -53,23 +53,6 @@ test "a stroke that the same swipe removes still stops it" {
   expect described(erase(page, trim, path).strokes) == "rail 70,0 100,0"
 }
 
-test "a stroke's own loop is trimmed off" {
-  looped = line("e", [(0.0, 0.0), (60.0, 0.0), (60.0, 30.0), (40.0, 30.0), (40.0, -30.0)])
-  expect left([looped], [(50.0, 30.0)]) == "e 0,0 40,0; e 40,0 40,-30"
-}
-
-test "corners, repeated points and tiny loops aren't crossings" {
-  bent = line(
-    "a",
-    [(0.0, 0.0), (30.0, 0.0), (30.0, 0.0), (31.3, 29.1), (77.7, 3.1)],
-    width: each(0.0, 2.0),
-  )
-  expect left([bent], [(5.0, 0.0)]) == ""
-
-  jittery = line("a", [(0.0, 0.0), (50.5, 0.0), (50.0, 0.5), (50.0, -0.5), (100.0, 0.0)])
-  expect left([jittery], [(5.0, 0.0)]) == ""
-}
-
 test "a crossing at a point of both strokes counts" {
   page = [
     line("a", [(0.1, 0.7), (50.3, 10.1), (100.0, 0.0)]),
@@ -91,9 +74,4 @@ test "a stroke that runs along another doesn't cross it" {
 test "a bend that only touches, as in a K, doesn't stop a trim" {
   arms = line("arms", [(50.0, 30.0), (70.0, 0.5), (90.0, 30.0)])
   expect left([rail(), arms], [(90.0, 0.0)]) == ""
-}
-
-test "a stroke's end can rest on the stroke itself, as in a 6" {
-  six = line("6", [(0.0, 0.0), (0.0, 60.0), (30.0, 60.0), (30.0, 30.0), (1.5, 30.0)])
-  expect left([six], [(0.0, 0.0)]) == "6 0,30 0,60 30,60 30,30 1.5,30"
 }

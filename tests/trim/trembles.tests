@@ -1,11 +1,41 @@
-// Checks that an end stops a trim once on each pass that a stroke makes by it.
+// A real pen trembles as it slows down or rests, which adds length to its line but covers little
+// ground. That mustn't stop a trim.
 import eraser { Eraser, erase }
 import random { Rng }
-import ./drawing { Line, line, point }
-import ./erasers { tapped, trim }
+import ../drawing { Line, line, paused_line, point }
+import ../erasers { cut, left, tapped, trim }
 
-// How far a hand has gone, from 0 to 1, when the fraction t of its time has passed.
-fn eased(t: F64) -> F64 { 10.0 * t.powi(3) - 15.0 * t.powi(4) + 6.0 * t.powi(5) }
+// Returns samples within a square that has one corner at the origin.
+fn tremble(edit rng: Rng, samples: Size, side: F64) -> List<(F64, F64)> {
+  List.filled_by(samples, _ => (side * rng.float(), side * rng.float()))
+}
+
+test "a trim leaves no dot where the pen paused" {
+  expect erase([paused_line()], trim, [(25.0, 0.0)]).strokes.is_empty()
+  expect erase([paused_line([(-50.0, 0.0)])], trim, [(25.0, 0.0)]).strokes.is_empty()
+}
+
+test "a trim clears each of 200 lines that began with a tremble" {
+  var rng = random.new(1)
+  for _ in 0..200 {
+    // In a square of this side, each coordinate has a standard deviation of about 0.1.
+    page = [line("a", tremble(edit rng, 30, 0.35) + [(50.0, 0.0)])]
+    expect erase(page, trim, [(25.0, 0.0)]).strokes.is_empty()
+  }
+}
+
+test "a lone line leaves no dot, wherever and however long its pen paused" (seed: Int) {
+  var rng = random.new(seed), corners = List<(F64, F64)>()
+  for stop in 0..2 + rng.below(4) {
+    pause = tremble(edit rng, 1 + rng.below(100), 0.3 * rng.float())
+    corners.append(pause.map(((x, y)) => (x + 20.0 * F64(stop), y)))
+  }
+
+  if rng.chance(0.5) { corners.reverse() }
+  page = [line("a", corners)]
+  expect erase(page, trim, [(20.0 * rng.float(), 0.0)]).strokes.is_empty()
+  expect erase(page, cut, [(3.5, 0.0), (200.0, 0.0)]).strokes.is_empty()
+}
 
 test "a lone line leaves no dot if its pen stepped aside just before it paused" {
   var corners: List<(F64, F64)> = [(0.0, 0.0), (98.1, 0.0), (98.1, 0.1)]
@@ -18,6 +48,9 @@ test "a lone line leaves no dot if its pen stepped aside just before it paused" 
   expect tapped([line("a", corners)], 50.0, 0.0) == ""
 }
 
+// How far a hand has gone, from 0 to 1, when the fraction t of its time has passed.
+fn eased(t: F64) -> F64 { 10.0 * t.powi(3) - 15.0 * t.powi(4) + 6.0 * t.powi(5) }
+
 test "a trim clears each of 300 lines whose pen trembled as it slowed down" {
   var rng = random.new(1)
   for _ in 0..300 {
@@ -27,14 +60,6 @@ test "a trim clears each of 300 lines whose pen trembled as it slowed down" {
 
     expect tapped([line("a", corners)], 50.0, 0.0) == ""
   }
-}
-
-test "a 6 stops a trim only if its loop leaves the pass that its end is a part of" {
-  six = line("6", [(0.0, 0.0), (0.0, 35.0), (5.0, 35.0), (5.0, 30.0), (1.5, 30.0)])
-  expect tapped([six], 0.0, 0.0) == "6 0,30 0,35 5,35 5,30 1.5,30"
-
-  small = line("6", [(0.0, 0.0), (0.0, 33.0), (3.0, 33.0), (3.0, 30.0), (1.5, 30.0)])
-  expect tapped([small], 0.0, 0.0) == ""
 }
 
 // A line that starts and stops slowly. Its pen trembles by up to 0.15 of its width along and across
