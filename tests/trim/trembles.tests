@@ -3,7 +3,7 @@
 import eraser { Eraser, erase }
 import random { Rng }
 import ../drawing { Line, line, paused_line, point }
-import ../erasers { cut, left, tapped, trim }
+import ../erasers { cut, tapped, trim }
 
 // Returns samples within a square that has one corner at the origin.
 fn tremble(edit rng: Rng, samples: Size, side: F64) -> List<(F64, F64)> {

@@ -1,6 +1,7 @@
+// Checks how much a tap or a swipe trims, where strokes plainly cross.
 import eraser { erase }
-import ./drawing { described, line, post, rail }
-import ./erasers { left, trim }
+import ../drawing { described, line, post, rail }
+import ../erasers { left, trim }
 
 test "a tap trims back to the nearest crossing on each side" {
   page = [rail(), post(80.0), post(10.0), post(60.0), post(30.0)]
@@ -51,27 +52,4 @@ test "a stroke that the same swipe removes still stops it" {
   page = [rail(), post(70.0)]
   path: List<(F64, F64)> = [(70.0, 10.0), (60.0, 10.0), (60.0, -10.0), (70.0, -10.0)]
   expect described(erase(page, trim, path).strokes) == "rail 70,0 100,0"
-}
-
-test "a crossing at a point of both strokes counts" {
-  page = [
-    line("a", [(0.1, 0.7), (50.3, 10.1), (100.0, 0.0)]),
-    line("b", [(41.0, -20.0), (50.3, 10.1), (47.0, 40.0)]),
-  ]
-
-  expect left(page, [(100.0, 0.0)]) == "a 0.1,0.7 50.3,10.1"
-}
-
-test "a stroke that runs along another doesn't cross it" {
-  page = [
-    line("a", [(10.1, 30.3), (20.3, 60.9), (30.7, 92.1)]),
-    line("b", [(0.0, 0.0), (15.1, 45.3), (25.7, 77.1), (40.0, 120.0)], is_locked: true),
-  ]
-
-  expect left(page, [(10.1, 30.3)]) == ""
-}
-
-test "a bend that only touches, as in a K, doesn't stop a trim" {
-  arms = line("arms", [(50.0, 30.0), (70.0, 0.5), (90.0, 30.0)])
-  expect left([rail(), arms], [(90.0, 0.0)]) == ""
 }

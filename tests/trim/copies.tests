@@ -1,9 +1,9 @@
 // A stroke looks no different if it's reversed or drawn again in place, so it should trim the same.
 import eraser { Eraser, Point, erase }
 import random { Rng }
-import ./drawing { ends_of }
-import ./model { point_at }
-import ./scenes { Place, Scene, Traced, scene, stretches, with_pauses }
+import ../drawing { ends_of }
+import ../model { point_at }
+import ../scenes { Place, Scene, Traced, scene, stretches, with_pauses }
 
 type Kind = plain | on_grid | paused
 

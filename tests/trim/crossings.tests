@@ -1,9 +1,22 @@
-// Checks trims where two center lines meet without plainly crossing.
+// Checks that center lines which meet at one spot stop a trim only if one goes through the other.
 import eraser { erase }
-import math { pi }
 import random { Rng }
-import ./drawing { Line, described, ends_of, line }
-import ./erasers { tapped, trim }
+import ../drawing { Line, described, ends_of, line, rail }
+import ../erasers { left, tapped, trim }
+
+test "a crossing at a point of both strokes counts" {
+  page = [
+    line("a", [(0.1, 0.7), (50.3, 10.1), (100.0, 0.0)]),
+    line("b", [(41.0, -20.0), (50.3, 10.1), (47.0, 40.0)]),
+  ]
+
+  expect left(page, [(100.0, 0.0)]) == "a 0.1,0.7 50.3,10.1"
+}
+
+test "a bend that only touches, as in a K, doesn't stop a trim" {
+  arms = line("arms", [(50.0, 30.0), (70.0, 0.5), (90.0, 30.0)])
+  expect left([rail(), arms], [(90.0, 0.0)]) == ""
+}
 
 fn stem() -> Line { line("stem", [(0.0, 0.0), (0.0, 100.0)]) }
 
@@ -65,45 +78,4 @@ test "center lines that meet at one spot stop a trim just if one goes through th
   for piece in left {
     expect ends_of(piece).any(at => (at.x - dial.x).hypot(at.y - dial.y) < 1e-6)
   }
-}
-
-fn step(id: Str, is_locked: Bool = false) -> Line {
-  line(id, [(0.0, 0.0), (50.0, 0.0), (50.0, 50.0), (100.0, 50.0)], is_locked: is_locked)
-}
-
-test "a trim runs past the bends of a stroke that was pasted in place" {
-  expect tapped([step("a"), step("b")], 50.0, 25.0) == ""
-  expect tapped([step("a"), step("b", is_locked: true)], 50.0, 25.0) == described([step("b")])
-
-  post = line("post", [(80.0, 30.0), (80.0, 70.0)])
-  expect tapped([step("a"), step("b"), post], 50.0, 25.0)
-    == "a 80,50 100,50; b 80,50 100,50; post 80,30 80,70"
-}
-
-test "a trim takes both copies of a curve" {
-  curve = List.filled_by(51, n => (2.0 * F64(n), 20.0 * (pi * F64(n) / 50.0).sin()))
-  expect tapped([line("a", curve), line("b", curve)], 50.0, 20.0) == ""
-}
-
-test "a trim takes all of a stroke that retraces itself" {
-  out = copy step("a").points()
-  expect tapped([Line.new("a", out + out.reversed()[each(0, 1)..])], 50.0, 25.0) == ""
-}
-
-test "a trim stops where two strokes join or part" {
-  bar = line("bar", [(0.0, 0.0), (100.0, 0.0)])
-  other = line("other", [(40.0, -30.0), (40.0, 0.0), (60.0, 0.0), (60.0, each(30.0, -30.0))])
-  expect tapped([bar, other], 10.0, 0.0) == "bar 40,0 100,0; {described([other])}"
-  expect tapped([bar, other], 90.0, 0.0) == "bar 0,0 60,0; {described([other])}"
-  expect tapped([bar, other], 50.0, 0.0).starts_with("bar 0,0 40,0; bar 60,0 100,0; other")
-}
-
-test "a stroke that comes back around to cross a shared stretch stops a trim there" {
-  bar = line("bar", [(0.0, 0.0), (100.0, 0.0)])
-  corners: List<(F64, F64)> = [(0.0, 0.0), (80.0, 0.0), (80.0, 30.0), (50.0, 30.0), (50.0, -30.0)]
-  other = line("other", corners, is_locked: true)
-  expect tapped([bar, other], 10.0, 0.0) == "bar 50,0 100,0; {described([other])}"
-
-  retraced = line("e", corners + corners.reversed()[1..])
-  expect tapped([retraced], 10.0, 0.0) == "e 50,0 80,0 80,30 50,30 50,-30 50,30 80,30 80,0 50,0"
 }

@@ -2,7 +2,7 @@
 // eight directions, so they often touch, share stretches and retrace themselves.
 import eraser { Eraser, Point, erase }
 import random { Rng }
-import ./scenes { Place, Traced, stretches }
+import ../scenes { Place, Traced, stretches }
 
 // The directions go around in order, so the opposite of each is four further on.
 const steps = [(1, 0), (1, 1), (0, 1), (-1, 1), (-1, 0), (-1, -1), (0, -1), (1, -1)]
