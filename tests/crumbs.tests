@@ -24,6 +24,14 @@ test "the default goes by the stroke's greatest width, wherever that is" {
   expect erase(backward, wide_cut, [(90.9, 0.0)]).strokes.size == 2
 }
 
+test "a fine cut takes all of a short, wide stroke if both halves are crumbs" {
+  page = [line("a", [(0.0, 0.0), (60.0, 0.0)], width: 30.0)]
+  fine = Eraser { ..cut, radius: 0.5 }
+  expect erase(page, fine, [(30.0, 0.0)]).strokes.is_empty()
+  expect described(erase(page, Eraser { ..fine, crumb_length: 0.0 }, [(30.0, 0.0)]).strokes)
+    == "a 0,0 14.5,0; a 45.5,0 60,0"
+}
+
 test "a crumb between two cuts goes too" {
   there_and_back: List<(F64, F64)> = [(20.0, 0.0), (20.0, 50.0), (30.5, 50.0), (30.5, 0.0)]
   expect described(erase(rule(), wide_cut, there_and_back).strokes) == "a 0,0 15,0; a 35.5,0 64,0"

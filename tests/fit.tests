@@ -86,6 +86,17 @@ test "the bottom stroke comes back at the bottom, and the top one above all of i
   expect_fit(undo_of_erasing(bars([1, 2, 3]), 3), page_of([1, 2, 2]), page_of([1, 2, 2, 3]))
 }
 
+test "two undos that bring strokes back to one place can change their order" {
+  var page = bars([1, 2, 3, 4])
+  first = tap(edit page, whole, 2).reversed()
+  second = tap(edit page, whole, 3).reversed()
+  expect_fit(first, page, bars([1, 2, 4]))
+  expect_fit(second, bars([1, 2, 4]), bars([1, 3, 2, 4]))
+
+  expect_fit(second, page, bars([1, 3, 4]))
+  expect_fit(first, bars([1, 3, 4]), bars([1, 2, 3, 4]))
+}
+
 test "a piece comes back beside the very piece that was its neighbor" {
   (a, b, c, d) = four_pieces()
   undo = undo_of_erasing([bar(1), a, b, c, d], 2, x: 35.0)

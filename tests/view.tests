@@ -1,8 +1,9 @@
 import eraser {
-  Eraser, Erasure, Gesture, InvalidEraser, InvalidView, Mode, NoData, Rect, erase, erase_in_view,
+  Eraser, Erasure, Gesture, InvalidEraser, InvalidView, Mode, NoData, Rect, StaleChange, erase,
+  erase_in_view,
 }
 import ./bars { bars, part_of_bar }
-import ./drawing { Line, described, line }
+import ./drawing { Line, are_same, described, line, point }
 import ./erasers { cut, trim, whole }
 
 const view = Rect { min_x: 10.0, min_y: 10.0, max_x: 60.0, max_y: 50.0 }
@@ -69,6 +70,25 @@ test "a trim runs out of the view, and stops at a crossing there" {
   erasure = erase_in_view(bars([1, 2, 3]) + [post], trim, view, [(30.0, 20.0)])
   expect described(erasure.strokes)
     == described([part_of_bar(1, 80.0, 100.0)] + bars([2, 3]) + [post])
+}
+
+test "a trim of two tapered copies runs out of the view, and a fitted undo brings both back" {
+  taper = [point(0.0, 0.0, width: 2.0, pressure: 0.0), point(100.0, 0.0, width: 6.0, pressure: 1.0)]
+  post = line("3", [(75.0, -20.0), (75.0, 20.0)])
+  page: List<Line> = [Line.new("1", taper), Line.new("2", taper), post]
+  canvas = Rect { min_x: 0.0, min_y: -10.0, max_x: 40.0, max_y: 10.0 }
+  erasure = erase_in_view(page, trim, canvas, [(20.0, -50.0), (20.0, 50.0)])
+  tip = [point(75.0, 0.0, width: 5.0, pressure: 0.75), taper[1]]
+  expect are_same(erasure.strokes, [Line.new("1", tip), Line.new("2", tip), post])
+  expect erasure.redraw == Rect { min_x: -1.0, min_y: -2.5, max_x: 77.5, max_y: 2.5 }
+
+  dot = line("9", [(20.0, 0.0)])
+  var strokes = erasure.strokes + [dot]
+  expect erasure.change.undo(edit strokes) fails StaleChange {}
+  fit = erasure.change.reversed().fit_to(strokes)
+  expect fit.skipped.is_empty() and fit.change.redraw == erasure.redraw
+  fit.change.apply(edit strokes)
+  expect are_same(strokes, page + [dot])
 }
 
 test "a swipe erases up to where it leaves and from where it returns, as one change" {

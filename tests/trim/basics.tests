@@ -1,7 +1,7 @@
 // Checks how much a tap or a swipe trims, where strokes plainly cross.
 import eraser { erase }
 import ../drawing { described, line, post, rail }
-import ../erasers { left, trim }
+import ../erasers { left, tapped, trim }
 
 test "a tap trims back to the nearest crossing on each side" {
   page = [rail(), post(80.0), post(10.0), post(60.0), post(30.0)]
@@ -20,6 +20,13 @@ test "with no crossing on a side, the stroke goes to its end" {
 test "a swipe over a crossing trims both sides of it" {
   page = [rail(), post(20.0), post(50.0), post(80.0)]
   expect left(page, [(40.0, 0.0), (60.0, 0.0)]) == "rail 0,0 20,0; rail 80,0 100,0"
+}
+
+test "a tap beside a crossing trims both sides of it, if it touches a wide stroke's ink on both" {
+  bar = line("bar", [(0.0, 0.0), (200.0, 0.0)], width: 20.0)
+  page = [bar, line("post", [(100.0, -50.0), (100.0, 50.0)])]
+  expect tapped(page, 110.0, 0.0) == "post 100,-50 100,50"
+  expect tapped(page, 113.0, 0.0) == "bar 0,0 100,0; post 100,-50 100,50"
 }
 
 test "an eraser that only rests against a crossing doesn't trim past it" {

@@ -51,3 +51,10 @@ test "a small 6 doesn't stop a trim, even if it ends exactly on its own center l
   small = line("6", [(0.0, 0.0), (0.0, 32.5), (3.0, 32.5), (3.0, 30.0), (0.0, 30.0)])
   expect tapped([small], 0.0, 0.0) == ""
 }
+
+test "a closed shape's seam stops a trim" {
+  square = line("square", [(0.0, 0.0), (100.0, 0.0), (100.0, 100.0), (0.0, 100.0), (0.0, 0.0)])
+  page = [square, line("line", [(50.0, -20.0), (50.0, 120.0)])]
+  expect tapped(page, 0.0, 50.0) == "square 0,0 100,0 100,100 50,100; line 50,-20 50,120"
+  expect tapped(page, 100.0, 50.0) == "square 0,0 50,0; square 50,100 0,100 0,0; line 50,-20 50,120"
+}

@@ -1,6 +1,6 @@
 // Checks trims along a stretch that two center lines share.
 import math { pi }
-import ../drawing { Line, described, line }
+import ../drawing { Line, described, line, rail }
 import ../erasers { left, tapped }
 
 test "a stroke that runs along another doesn't cross it" {
@@ -51,4 +51,21 @@ test "a stroke that comes back around to cross a shared stretch stops a trim the
 
   retraced = line("e", corners + corners.reversed()[1..])
   expect tapped([retraced], 10.0, 0.0) == "e 50,0 80,0 80,30 50,30 50,-30 50,30 80,30 80,0 50,0"
+}
+
+test "a stroke that comes back around to end on a shared stretch stops a trim there" {
+  corners: List<(F64, F64)> = [(0.0, 0.0), (80.0, 0.0), (80.0, 30.0), (50.0, 30.0)]
+  reaching = line("other", corners + [(50.0, 0.0)], is_locked: true)
+  expect tapped([rail(), reaching], 10.0, 0.0) == "rail 50,0 100,0; {described([reaching])}"
+
+  short = line("other", corners + [(50.0, 2.5)], is_locked: true)
+  expect tapped([rail(), short], 10.0, 0.0) == "rail 80,0 100,0; {described([short])}"
+}
+
+test "a stroke that turns straight back along another only stops a trim if that one bends there" {
+  back = line("back", [(0.0, 0.0), (50.0, 0.0), (0.0, 0.0)], is_locked: true)
+  expect tapped([rail(), back], 10.0, 0.0) == described([back])
+
+  bent = line("bent", [(0.0, 0.0), (50.0, 0.0), (50.0, 50.0)])
+  expect tapped([bent, back], 10.0, 0.0) == "bent 50,0 50,50; {described([back])}"
 }
