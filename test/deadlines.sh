@@ -1,5 +1,5 @@
 #!/bin/sh
-# Runs the timed jobs in an optimized build.
+# Times large undos in an optimized build.
 set -e
 stet build bench/deadlines.stet -o tmp/deadlines
 tmp/deadlines

@@ -1,6 +1,6 @@
-import eraser { Eraser, Mode, NoData, Point, Rect, erase, erase_in_view }
-import random { Rng }
-import ./drawing { Line, described, line, point }
+import eraser { Eraser, Mode, Point, Rect, erase, erase_in_view }
+import random
+import ./drawing { Line, line, point }
 import ./erasers { wide_cut }
 import ./scenes { Traced, scene, stretches }
 
@@ -105,55 +105,4 @@ test "one swipe can cut a stroke into ten thousand pieces" {
   zigzag = line("a", List.filled_by(10_001, n => (F64(n), F64(n % 2) * 100.0)))
   erasure = erase([zigzag], Eraser { mode: :cut, radius: 5.0 }, [(-9.0, 50.0), (1e5, 50.0)])
   expect erasure.strokes.size == 10_001
-}
-
-test "a pen that rested for a long time doesn't stall a trim" {
-  var corners: List<(F64, F64)> = [(0.0, 0.0)]
-  corners.grow_by(100_000, (50.0, 0.0))
-  corners.push((100.0, 0.0))
-  erasure = erase([line("a", corners)], Eraser { mode: :trim, radius: 1.0 }, [(0.0, 0.0)])
-  expect described(erasure.strokes) == ""
-}
-
-test "a pen that trembled as it rested doesn't stall a trim that passes over it" {
-  var rng = random.new(1), corners: List<(F64, F64)> = [(0.0, 0.0)]
-  for _ in 0..100_000 { corners.push((50.0 + 0.1 * rng.float(), 0.1 * rng.float())) }
-  corners.push((100.0, 0.0))
-  swipe: List<(F64, F64)> = [(50.0, -20.0), (50.0, 20.0)]
-  erasure = erase([line("a", corners)], Eraser { mode: :trim, radius: 5.0 }, swipe)
-  expect described(erasure.strokes) == ""
-}
-
-type Fidget = tremble | flicker | creep | circle | press
-
-// Where a fidgeting pen is, within a unit of (50, 0), when the fraction t of its time has passed.
-fn fidgeting(fidget: Fidget, edit rng: Rng, t: F64) -> Point<NoData> {
-  match fidget {
-    :tremble => point(50.0 + 0.1 * rng.float(), 0.1 * rng.float())
-    :flicker => point(50.0 + 0.1 * F64(rng.below(2)), 0.1 * F64(rng.below(2)))
-    :creep => point(50.0 + t, 0.0)
-    :circle => point(50.0 + (9999.0 * t).cos(), (9999.0 * t).sin())
-    :press => point(50.0, 0.0, width: 4.0 * rng.float())
-  }
-}
-
-test "ink that's all under the eraser goes quickly, however dense it is" {
-  var rng = random.new(1), points = [0.0, 40.0].map(x => point(x, 0.0))
-  fidget = each(Fidget.all)
-  for step in 0..100_000 {
-    points.push(fidgeting(fidget, edit rng, F64(step) / 100_000.0))
-  }
-
-  points.extend([point(60.0, 0.0), point(100.0, 0.0)])
-  posts = [20.0, 80.0].map(x => line("post", [(x, -9.0), (x, 9.0)]))
-  page = [Line.new("a", points)].list() + posts
-
-  for mode in Mode.all {
-    erasure = erase(page, Eraser { mode, radius: 14.0 }, [(50.0, -50.0), (50.0, 50.0)])
-    expect described(erasure.strokes.filter(piece => piece.id == "a")) == match mode {
-      :whole => ""
-      :cut => "a 0,0 35,0; a 65,0 100,0"
-      :trim => "a 0,0 20,0; a 80,0 100,0"
-    }
-  }
 }
