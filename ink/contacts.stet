@@ -1,7 +1,8 @@
 // Finds where two center lines meet, and what they do there.
 //
 // Each function takes a `precision`, within which a point counts as lying on a line.
-import ./shape { Shape, Vec, fraction_nearest }
+import ./shape { Shape }
+import ./vec { Vec, fraction_nearest }
 
 // Lines that differ by less than this angle are parallel.
 const least_angle = 1e-9

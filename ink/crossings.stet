@@ -1,8 +1,10 @@
 // Finds where other ink meets a stroke, which is where trimming stops.
 import ./contacts { Contact, Spot, are_in_line, contact_at, fraction_at, intersection }
 import ./passes { own_pass, reach, resting_places }
-import ./rect { Rect }
-import ./shape { Shape, Span, Vec, diagonal, locate }
+import ./rect { Rect, diagonal }
+import ./shape { Shape }
+import ./spans { Span, locate }
+import ./vec { Vec }
 
 // Rounding can move a crossing by this fraction of a segment, or change a loop's length by as much.
 // Without an allowance, a crossing that the eraser only rests against could fall inside the touch.
@@ -212,6 +214,7 @@ fn Pair.is_in_shared_stretch(self, meeting: Meeting, index: Int, other_index: In
 fn Pair.closes_loop(self, meeting: Meeting, from: F64) -> Bool {
   if meeting.own_pass is some(pass) and pass.start <= from <= pass.end { return false }
   span = Span { start: min(from, meeting.other_position), end: max(from, meeting.other_position) }
+
   @other.length_of(span) > 2.0 * @pen_width() and @outgrows_pen(span)
 }
 

@@ -2,7 +2,9 @@
 //
 // A stroke makes one *pass* by an end for as long as its center line stays near it. An end rests
 // just once on each pass that it touches, so a wobble in that pass isn't a place to stop.
-import ./shape { Disc, Shape, Span, Vec, fraction_nearest, locate }
+import ./shape { Disc, Shape }
+import ./spans { Span, locate }
+import ./vec { Vec, fraction_nearest }
 
 // The spot on one segment that's nearest to an end, as a fraction of that segment.
 data Approach { index: Int, t: F64, distance: F64 }

@@ -1,4 +1,6 @@
 // Upright rectangles, for the bounds of ink and the area to redraw.
+import vectors { vec2 }
+import ./vec { Vec }
 
 pub data Rect { min_x: F64, min_y: F64, max_x: F64, max_y: F64 }
 
@@ -40,6 +42,19 @@ pub fn include(edit area: Rect?, more: Rect) {
   }
 
   area = if area is some(so_far) { so_far.union(more) } else { more }
+}
+
+// Returns the rectangle that holds just one point.
+pub fn spot(at: Vec) -> Rect { Rect { min_x: at.x, min_y: at.y, max_x: at.x, max_y: at.y } }
+
+pub fn diagonal(box: Rect) -> F64 { vec2(box.max_x - box.min_x, box.max_y - box.min_y).length() }
+
+// Has a bit for each edge of an area that a point is outside.
+pub fn edges_passed(point: Vec, area: Rect) -> Int {
+  Int(point.x < area.min_x)
+    | (Int(point.x > area.max_x) << 1)
+    | (Int(point.y < area.min_y) << 2)
+    | (Int(point.y > area.max_y) << 3)
 }
 
 // Whether one rectangle is inside another. A NaN spreads through a union, so such a side counts as

@@ -2,25 +2,17 @@
 //
 // The ink is what a round nib leaves as it moves in a straight line from each point to the next,
 // growing or shrinking evenly on the way.
-import vectors { Vec2, vec2 }
+import vectors { vec2 }
 import ./box_tree { BoxTree }
-import ./rect { Rect }
+import ./rect { Rect, diagonal, edges_passed, spot }
+import ./spans { Span, locate }
+import ./vec { Vec }
 
 // This many segments share a box in a shape's tree.
 const run_length = 8
 
 // This many segments share a box in its other tree. A short stroke has none of those.
 const block_length = 32
-
-pub type Vec = Vec2<F64>
-
-// Returns the fraction of the way from a to b that's nearest to a point, or none if they're the
-// same.
-pub fn fraction_nearest(a: Vec, b: Vec, point: Vec) -> F64? {
-  length_squared = (b - a).length_squared()
-  if length_squared == 0.0 { return none }
-  ((point - a).dot(b - a) / length_squared).clamp(0.0, 1.0)
-}
 
 // The ink at one spot on a stroke.
 pub data Disc { center: Vec, radius: F64 }
@@ -34,32 +26,6 @@ fn Disc.hides(self, other: Disc) -> Bool {
 // Returns the disc that's the fraction t of the way to the next.
 pub fn Disc.mix(self, next: Disc, t: F64) -> Disc {
   Disc { center: @center.mix(next.center, t), radius: @radius + (next.radius - @radius) * t }
-}
-
-// A stretch of a stroke, between two positions. A position counts points, so 2.5 is halfway from
-// the point with index 2 to the next.
-pub data Span { start: F64, end: F64 }
-
-pub spec fn Span.has(self, position: F64) -> Bool { @start <= position < @end }
-
-// Returns the shortest span that holds both.
-pub fn Span.union(self, other: Span) -> Span {
-  Span { start: min(@start, other.start), end: max(@end, other.end) }
-}
-
-// Splits a position into the index of a point, and the fraction of the way from it to the next.
-pub fn locate(position: F64) -> (Int, F64) {
-  whole = position.floor()
-  (whole.to_int() else panic("a position lies on its stroke"), position - whole)
-}
-
-// Returns the range of indexes of the segments that the span lies on.
-pub fn Span.segments(self) -> (Int, Int) { (locate(@start).0, locate(@end.ceil()).0) }
-
-// Returns the range of indexes of the points that lie strictly inside the span.
-pub fn Span.inner_points(self) -> (Int, Int) {
-  (first, after) = @segments()
-  (first + 1, after)
 }
 
 pub type Shape {
@@ -169,14 +135,6 @@ fn Shape.add_lines_in(self, area: Rect, start: Int, edit indexes: List<Int>) {
   }
 }
 
-// Has a bit for each edge of an area that a point is outside.
-fn edges_passed(point: Vec, area: Rect) -> Int {
-  Int(point.x < area.min_x)
-    | (Int(point.x > area.max_x) << 1)
-    | (Int(point.y < area.min_y) << 2)
-    | (Int(point.y > area.max_y) << 3)
-}
-
 // How far a few roundings can move a spot on the stroke. Lengths that differ by no more than this
 // count as equal.
 pub fn Shape.precision(self) -> F64 {
@@ -262,10 +220,6 @@ fn with_centers(box: Rect, discs: [Disc]) -> Rect {
 
   bounds
 }
-
-fn spot(at: Vec) -> Rect { Rect { min_x: at.x, min_y: at.y, max_x: at.x, max_y: at.y } }
-
-pub fn diagonal(box: Rect) -> F64 { vec2(box.max_x - box.min_x, box.max_y - box.min_y).length() }
 
 // Returns the length of a span's center line.
 pub fn Shape.length_of(self, span: Span) -> F64 {

@@ -1,5 +1,30 @@
-// Works out which stretches of a stroke are left after more of it is touched.
-import ./shape { Span }
+// Stretches of a stroke, and which of them are left after more of it is touched.
+
+// A stretch of a stroke, between two positions. A position counts points, so 2.5 is halfway from
+// the point with index 2 to the next.
+pub data Span { start: F64, end: F64 }
+
+pub spec fn Span.has(self, position: F64) -> Bool { @start <= position < @end }
+
+// Returns the shortest span that holds both.
+pub fn Span.union(self, other: Span) -> Span {
+  Span { start: min(@start, other.start), end: max(@end, other.end) }
+}
+
+// Splits a position into the index of a point, and the fraction of the way from it to the next.
+pub fn locate(position: F64) -> (Int, F64) {
+  whole = position.floor()
+  (whole.to_int() else panic("a position lies on its stroke"), position - whole)
+}
+
+// Returns the range of indexes of the segments that the span lies on.
+pub fn Span.segments(self) -> (Int, Int) { (locate(@start).0, locate(@end.ceil()).0) }
+
+// Returns the range of indexes of the points that lie strictly inside the span.
+pub fn Span.inner_points(self) -> (Int, Int) {
+  (first, after) = @segments()
+  (first + 1, after)
+}
 
 pub data Split { kept: List<Span>, lost: List<Span> }
 

@@ -2,7 +2,8 @@
 import vectors { vec2 }
 import ./rect { Rect }
 import ./same { Same, is_same_float }
-import ./shape { Disc, Shape, Span, locate }
+import ./shape { Disc, Shape }
+import ./spans { Span, locate }
 
 // No coordinate, width or radius may be larger than this. Further out, an F64 is too coarse to
 // place a cut to within a thousandth of a unit, and a swipe could miss the ink on its path.

@@ -1,6 +1,8 @@
 // Finds the ink that an eraser touches as it moves in a straight line.
 import ./rect { Rect }
-import ./shape { Disc, Shape, Span, Vec }
+import ./shape { Disc, Shape }
+import ./spans { Span }
+import ./vec { Vec }
 
 // An overlap of less than this share of the eraser's radius is only rounding. A cut end rests
 // against the eraser's edge, and going over the same path again mustn't count as touching it.

@@ -2,9 +2,9 @@
 import math
 import vectors { vec2 }
 import ./rect { Rect }
-import ./shape { Vec }
 import ./stroke { is_position }
 import ./sweep { Sweep }
+import ./vec { Vec }
 
 // This isn't a case of InvalidEraser, so a program that gives no view has nothing more to handle.
 pub data InvalidView {}
