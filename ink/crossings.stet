@@ -83,7 +83,7 @@ pub fn Pair.crossings_on(edit self, index: Int, near: Rect) -> List<F64> {
 
   // Any segment that's in line with this one may share it, even one that was skipped above.
   (a, b) = @shape.line(index)
-  in_line = @segments_near(index, (_, _) => true).filter(other_index => {
+  in_line = @segments_by_center_line(index, (_, _) => true).filter(other_index => {
     (c, d) = @other.line(other_index)
     are_in_line(a, b, c, d, @precision)
   })
@@ -101,7 +101,7 @@ fn Pair.intersections_on(edit self, index: Int, twin: Int?) -> List<Meeting> {
   // Where a pen trembled, each segment meets many of the others, and to list those meetings would
   // take quadratic time. So skip any stretch that's too small to close a loop with this segment, or
   // with its twin.
-  near = @segments_near(index, (box, stretch) => {
+  near = @segments_by_center_line(index, (box, stretch) => {
     if diagonal(box) > @pen_width() { return true }
     (not @is_own or @outgrows_pen(stretch.union(span_of(index))))
       and (twin is not some(copied) or @outgrows_pen(stretch.union(span_of(copied))))
@@ -145,8 +145,8 @@ fn step_between(a: Vec, b: Vec, c: Vec, d: Vec) -> Int? {
 
 // Returns the other's segments whose center lines may meet one of this stroke's, in order. It may
 // leave out any stretch that isn't wanted.
-fn Pair.segments_near(self, index: Int, is_wanted: fn(Rect, Span) -> Bool) -> List<Int> {
-  @other.lines_in(@shape.line_bounds(index).grown(@precision), is_wanted)
+fn Pair.segments_by_center_line(self, index: Int, is_wanted: fn(Rect, Span) -> Bool) -> List<Int> {
+  @other.segments_by_center_line(@shape.line_bounds(index).grown(@precision), is_wanted)
 }
 
 // Given some of the other's segments in order, returns those that are too near a meeting to close a

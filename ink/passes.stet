@@ -13,7 +13,7 @@ data Approach { index: Int, t: F64, distance: F64 }
 pub fn resting_places(shape: Shape, end: Disc) -> Map<Int, F64> {
   limit = pass_limit(shape, end)
   area = Disc { ..end, radius: limit }.bounds()
-  segments = shape.segments_near(box => box.overlaps(area))
+  segments = shape.segments_by_ink(box => box.overlaps(area))
   var places = Map<Int, F64>(), start = 0
   for at, index in segments {
     // A straight segment can't leave and come back, so a pass only ends at a point that's outside.

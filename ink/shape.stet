@@ -1,17 +1,17 @@
 // The ground that a stroke's ink covers, apart from its pressure and other data.
 //
 // The ink is what a round nib leaves as it moves in a straight line from each point to the next,
-// growing or shrinking evenly on the way.
+// growing or shrinking evenly on the way. The nib's center follows the stroke's *center line*.
 import vectors { vec2 }
 import ./box_tree { BoxTree }
 import ./rect { Rect, diagonal, edges_passed, spot }
 import ./spans { Span, locate }
 import ./vec { Vec }
 
-// This many segments share a box in a shape's tree.
+// A *run* is this many segments, which share a box in a shape's `ink_tree`.
 const run_length = 8
 
-// This many segments share a box in its other tree. A short stroke has none of those.
+// A *block* is this many segments, which share a box in its `center_line_tree`.
 const block_length = 32
 
 // The ink at one spot on a stroke.
@@ -32,10 +32,11 @@ pub type Shape {
   discs: List<Disc>,
   // The length of the center line up to each disc.
   distances: List<F64>,
-  runs: BoxTree,
-  // The bounds of each full block's center line, so that a long pause can be measured or skipped
-  // quickly.
-  blocks: BoxTree,
+  // The bounds of each run's ink, to find what an eraser or an end may touch.
+  ink_tree: BoxTree,
+  // The bounds of each full block's center line, to find what another center line may meet, and to
+  // measure or skip a long pause quickly. A short stroke has no full block.
+  center_line_tree: BoxTree,
   pub readonly bounds: Rect,
   pub readonly greatest_radius: F64,
   // The positions of the first and last discs, and of the cap that shows at each of those ends.
@@ -56,13 +57,13 @@ pub fn Shape.new(take discs: List<Disc>) -> Shape {
     previous = disc.center
   }
 
-  runs = BoxTree.in_order(run_bounds(discs))
-  blocks = BoxTree.in_order(block_bounds(discs))
+  ink_tree = BoxTree.in_order(ink_boxes(discs))
+  center_line_tree = BoxTree.in_order(center_line_boxes(discs))
   last = discs.size - 1
   first_cap = cap_index(discs, 0, 1, greatest_radius)
   last_cap = cap_index(discs, last, -1, greatest_radius)
   ends = [F64(0), F64(first_cap), F64(last_cap), F64(last)]
-  Shape { discs, distances, runs, blocks, bounds, greatest_radius, ends }
+  Shape { discs, distances, ink_tree, center_line_tree, bounds, greatest_radius, ends }
 }
 
 // Steps inward from one end, and returns the index of the disc that shows there. A pen thins as
@@ -78,7 +79,7 @@ fn cap_index(discs: [Disc], end: Int, step: Int, greatest_radius: F64) -> Int {
   cap
 }
 
-fn run_bounds(discs: [Disc]) -> List<Rect> {
+fn ink_boxes(discs: [Disc]) -> List<Rect> {
   var boxes = List<Rect>()
   for start in 0..max(discs.size - 1, 1) by run_length {
     var box = discs[start].bounds()
@@ -89,7 +90,7 @@ fn run_bounds(discs: [Disc]) -> List<Rect> {
   boxes
 }
 
-fn block_bounds(discs: [Disc]) -> List<Rect> {
+fn center_line_boxes(discs: [Disc]) -> List<Rect> {
   List.filled_by(max(discs.size - 1, 0) / block_length, block => {
     start = block * block_length
     with_centers(spot(discs[start].center), discs[start..=start + block_length])
@@ -98,11 +99,11 @@ fn block_bounds(discs: [Disc]) -> List<Rect> {
 
 // Returns the indexes of the segments whose ink may be in some region, in order. `may_reach` has to
 // be true of every rectangle that overlaps the region.
-pub fn Shape.segments_near(self, may_reach: fn(Rect) -> Bool) -> List<Int> {
+pub fn Shape.segments_by_ink(self, may_reach: fn(Rect) -> Bool) -> List<Int> {
   claim every index in result { index < @segment_count() }
 
   var indexes = List<Int>()
-  for run in @runs.find(may_reach) {
+  for run in @ink_tree.find(may_reach) {
     start = run * run_length
     for index in start..min(start + run_length, @segment_count()) { indexes.push(index) }
   }
@@ -112,20 +113,27 @@ pub fn Shape.segments_near(self, may_reach: fn(Rect) -> Bool) -> List<Int> {
 
 // Returns the indexes of the segments whose center line's bounds overlap an area, in order. It may
 // leave out any stretch that isn't wanted, given the bounds of its center line.
-pub fn Shape.lines_in(self, area: Rect, is_wanted: fn(Rect, Span) -> Bool) -> List<Int> {
-  blocks = @blocks.find_among((box, first, last) => {
+pub fn Shape.segments_by_center_line(
+  self,
+  area: Rect,
+  is_wanted: fn(Rect, Span) -> Bool,
+) -> List<Int> {
+  blocks = @center_line_tree.find_among((box, first, last) => {
     stretch = Span { start: F64(first * block_length), end: F64((last + 1) * block_length) }
     box.overlaps(area) and is_wanted(box, stretch)
   })
 
   var indexes = List<Int>()
-  for block in blocks { @add_lines_in(area, block * block_length, edit indexes) }
-  @add_lines_in(area, (@discs.size - 1) / block_length * block_length, edit indexes)
+  for block in blocks {
+    @add_block_by_center_line(area, block * block_length, edit indexes)
+  }
+
+  @add_block_by_center_line(area, (@discs.size - 1) / block_length * block_length, edit indexes)
   indexes
 }
 
 // Does that for one block, which may be the part that's left after the full ones.
-fn Shape.add_lines_in(self, area: Rect, start: Int, edit indexes: List<Int>) {
+fn Shape.add_block_by_center_line(self, area: Rect, start: Int, edit indexes: List<Int>) {
   discs = @discs[start..].first_items(block_length + 1)
   var before = edges_passed(discs[0].center, area)
   for at in 1..discs.size {
@@ -197,7 +205,8 @@ pub fn Shape.fits_within(self, span: Span, limit: F64) -> Bool {
 
   (first, after) = span.inner_points()
   (first_block, after_block) = (first.ceil_div(block_length), (after - 1) / block_length)
-  if first_block < after_block and @blocks.bounds_of(first_block, after_block) is some(middle) {
+  if first_block < after_block
+      and @center_line_tree.bounds_of(first_block, after_block) is some(middle) {
     box = with_centers(box.union(middle), @discs[first..first_block * block_length])
     box = with_centers(box, @discs[after_block * block_length..after])
   } else if first < after {

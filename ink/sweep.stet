@@ -41,7 +41,7 @@ pub fn Sweep.touches(self, shape: Shape) -> List<Span> {
   claim if @radius > 0.0 and not result.is_empty() { @overlaps(shape) }
 
   var spans = List<Span>()
-  for index in shape.segments_near(box => @may_reach(box)) {
+  for index in shape.segments_by_ink(box => @may_reach(box)) {
     (first, second) = shape.segment(index)
     part = @touched_part(first, second) else continue
     spans.push(Span { start: F64(index) + part.start, end: F64(index) + part.end })
