@@ -1,11 +1,9 @@
 // Finds where two center lines meet, and what they do there.
 //
 // Each function takes a `precision`, within which a point counts as lying on a line.
+import ./rounding { least_angle }
 import ./shape { Shape }
 import ./vec { Vec, fraction_nearest }
-
-// Lines that differ by less than this angle are parallel.
-const least_angle = 1e-9
 
 // A point that two segments share, and how far along each of them it is.
 pub data Spot { point: Vec, t: F64, u: F64 }

@@ -2,13 +2,10 @@
 import ./contacts { Contact, Spot, are_in_line, contact_at, fraction_at, intersection }
 import ./passes { own_pass, reach, resting_places }
 import ./rect { Rect, diagonal }
+import ./rounding { loop_slack, position_slack }
 import ./shape { Shape }
 import ./spans { Span, locate }
 import ./vec { Vec }
-
-// Rounding can move a crossing by this fraction of a segment, or change a loop's length by as much.
-// Without an allowance, a crossing that the eraser only rests against could fall inside the touch.
-const slack = 1e-9
 
 // Widens a touch to the nearest crossing on each side, or to the end of its stretch if there's
 // none. `crossings_on` returns the positions of the crossings on one segment.
@@ -19,13 +16,14 @@ pub fn trimmed(touch: Span, stretch: Span, crossings_on: fn(Int) -> List<F64>) -
   (first, after) = stretch.segments()
   var gone = stretch
   for index in reverse first..min(locate(touch.start).0 + 1, after) {
-    nearest = crossings_on(index).filter(at => at <= touch.start + slack).max() else continue
+    nearest =
+      crossings_on(index).filter(at => at <= touch.start + position_slack).max() else continue
     gone.start = nearest.clamp(stretch.start, touch.start)
     break
   }
 
   for index in max(touch.segments().1 - 1, first)..after {
-    nearest = crossings_on(index).filter(at => at >= touch.end - slack).min() else continue
+    nearest = crossings_on(index).filter(at => at >= touch.end - position_slack).min() else continue
     gone.end = nearest.clamp(touch.end, stretch.end)
     break
   }
@@ -65,7 +63,7 @@ data Meeting {
 }
 
 pub fn Pair.new(take shape: Frozen<Shape>, take other: Frozen<Shape>, is_own: Bool) -> Pair {
-  precision = max(shape.precision(), other.precision())
+  precision = max(rounding.precision(shape), rounding.precision(other))
   Pair { shape, other, is_own, precision }
 }
 
@@ -222,4 +220,6 @@ fn Pair.closes_loop(self, meeting: Meeting, from: F64) -> Bool {
 fn Pair.outgrows_pen(self, span: Span) -> Bool { not @other.fits_within(span, @pen_width()) }
 
 // This is rounded up, so that a loop that's exactly at a limit is never taken to be over it.
-fn Pair.pen_width(self) -> F64 { 2.0 * @shape.greatest_radius * (1.0 + slack) + @precision }
+fn Pair.pen_width(self) -> F64 {
+  2.0 * @shape.greatest_radius * (1.0 + loop_slack) + @precision
+}

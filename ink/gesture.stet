@@ -4,10 +4,11 @@ import ./box_tree { BoxTree }
 import ./change { Change, Replacement, all_match, size_after, size_before }
 import ./crossings { Pair, meeting_area, trimmed }
 import ./rect { Rect, holds, include }
+import ./rounding { least_overlap }
 import ./shape { Shape }
 import ./spans { Span, has_ink, joined, split }
 import ./stroke { PointData, Stroke, is_position, locked, max_coordinate }
-import ./sweep { Sweep, least_overlap }
+import ./sweep { Sweep }
 import ./view {
   InvalidView, are_past_one_edge, check_view, is_valid_view, part_inside, stays_in_view,
 }

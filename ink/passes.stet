@@ -2,6 +2,7 @@
 //
 // A stroke makes one *pass* by an end for as long as its center line stays near it. An end rests
 // just once on each pass that it touches, so a wobble in that pass isn't a place to stop.
+import ./rounding { precision, resting_margin }
 import ./shape { Disc, Shape }
 import ./spans { Span, locate }
 import ./vec { Vec, fraction_nearest }
@@ -45,26 +46,19 @@ pub fn own_pass(shape: Shape, position: F64, resting_on: Shape) -> Span {
 // The stem of a hand-drawn T seldom reaches the bar's center line, and an end that was trimmed may
 // stop just short of it once it's been rounded and saved.
 pub fn reach(shape: Shape, end_radius: F64) -> F64 {
-  shape.greatest_radius + end_radius + rounding(shape)
+  shape.greatest_radius + end_radius + resting_margin(shape)
 }
 
 // How far a pass can go from an end. It holds all that touches, even where the pens have no width.
 fn pass_limit(shape: Shape, end: Disc) -> F64 {
-  max(2.0 * (shape.greatest_radius + end.radius) + shape.precision(), reach(shape, end.radius))
-}
-
-// How far from a stroke rounding can leave an end that was cut where it crossed. That grows with
-// the stroke's size, and with its distance from the origin.
-fn rounding(shape: Shape) -> F64 {
-  box = shape.bounds
-  1e-9 * max(box.max_x - box.min_x, box.max_y - box.min_y) + shape.precision()
+  max(2.0 * (shape.greatest_radius + end.radius) + precision(shape), reach(shape, end.radius))
 }
 
 // Whether an end's ink touches one segment's.
 fn touches(shape: Shape, index: Int, end: Disc) -> Bool {
   (first, second) = shape.segment(index)
   disc = first.mix(second, fraction_of_least_gap(first, second, end.center))
-  (end.center - disc.center).length() <= disc.radius + end.radius + rounding(shape)
+  (end.center - disc.center).length() <= disc.radius + end.radius + resting_margin(shape)
 }
 
 // Where the ink tapers, its edge is nearest to a point on the wider side of the nearest center.
@@ -95,7 +89,7 @@ fn nearest_spots(shape: Shape, pass: [Int], point: Vec) -> List<Approach> {
     // A joint that's right beside the nearest spot could pass for a tie.
     is_beside = (approach.t == 0.0 and approaches.get(at - 1) is some(before) and before.t < 1.0)
       or (approach.t == 1.0 and approaches.get(at + 1) is some(after) and after.t > 0.0)
-    if approach.distance <= least + shape.precision() and not is_beside { nearest.push(approach) }
+    if approach.distance <= least + precision(shape) and not is_beside { nearest.push(approach) }
   }
 
   nearest

@@ -143,12 +143,6 @@ fn Shape.add_block_by_center_line(self, area: Rect, start: Int, edit indexes: Li
   }
 }
 
-// How far a few roundings can move a spot on the stroke. Lengths that differ by no more than this
-// count as equal.
-pub fn Shape.precision(self) -> F64 {
-  8.0 * F64.epsilon() * max(max(-@bounds.min_x, @bounds.max_x), max(-@bounds.min_y, @bounds.max_y))
-}
-
 // A dot counts as one segment, from its only point to itself.
 pub fn Shape.segment_count(self) -> Int { max(@discs.size - 1, 1) }
 

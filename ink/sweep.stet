@@ -1,12 +1,9 @@
 // Finds the ink that an eraser touches as it moves in a straight line.
 import ./rect { Rect }
+import ./rounding { least_overlap }
 import ./shape { Disc, Shape }
 import ./spans { Span }
 import ./vec { Vec }
-
-// An overlap of less than this share of the eraser's radius is only rounding. A cut end rests
-// against the eraser's edge, and going over the same path again mustn't count as touching it.
-pub const least_overlap = 1e-6
 
 // Each step at least halves what's left to go, so this is more than an F64 can make use of.
 const max_steps = 100
