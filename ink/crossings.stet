@@ -2,34 +2,10 @@
 import ./contacts { Contact, Spot, are_in_line, contact_at, fraction_at, intersection }
 import ./passes { own_pass, reach, resting_places }
 import ./rect { Rect, diagonal }
-import ./rounding { loop_slack, position_slack }
+import ./rounding { loop_slack }
 import ./shape { Shape }
-import ./spans { Span, locate }
+import ./spans { Span }
 import ./vec { Vec }
-
-// Widens a touch to the nearest crossing on each side, or to the end of its stretch if there's
-// none. `crossings_on` returns the positions of the crossings on one segment.
-//
-// Searching outward costs no more than the ink that goes. Listing all of a stroke's crossings
-// first would take quadratic time on a dense scribble.
-pub fn trimmed(touch: Span, stretch: Span, crossings_on: fn(Int) -> List<F64>) -> Span {
-  (first, after) = stretch.segments()
-  var gone = stretch
-  for index in reverse first..min(locate(touch.start).0 + 1, after) {
-    nearest =
-      crossings_on(index).filter(at => at <= touch.start + position_slack).max() else continue
-    gone.start = nearest.clamp(stretch.start, touch.start)
-    break
-  }
-
-  for index in max(touch.segments().1 - 1, first)..after {
-    nearest = crossings_on(index).filter(at => at >= touch.end - position_slack).min() else continue
-    gone.end = nearest.clamp(touch.end, stretch.end)
-    break
-  }
-
-  gone
-}
 
 // Returns a rectangle that any stroke overlaps if it meets one segment of this one.
 pub fn meeting_area(shape: Shape, index: Int) -> Rect {

@@ -2,7 +2,6 @@
 import vectors { vec2 }
 import ./box_tree { BoxTree }
 import ./change { Change, Replacement, all_match, size_after, size_before }
-import ./crossings { Pair, meeting_area, trimmed }
 import ./rect { Rect, holds, include }
 import ./rounding { least_overlap }
 import ./shape { Shape }
@@ -12,6 +11,7 @@ import ./sweep { Sweep }
 import ./view {
   InvalidView, are_past_one_edge, check_view, is_valid_view, part_inside, stays_in_view,
 }
+import ./trim { split_at_crossings }
 import ./vec { Vec }
 
 // What goes when the eraser touches a stroke.
@@ -229,8 +229,12 @@ fn Gesture.erase_from(edit self, index: Int, sweep: Sweep) -> Rect? {
   runs = joined(touches, gap => stroke.shape.fits_within(gap, crumb_length))
 
   before: List<Span> = @remains.get(index) else [stroke.shape.extent()]
-  var pairs = Map<Int, Pair>()
-  var parts = split(before, runs, (touch, stretch) => @widened(index, touch, stretch, edit pairs))
+  var parts = match @eraser.mode {
+    :whole => split(before, runs, (_, stretch) => stretch)
+    :cut => split(before, runs, (touch, _) => touch)
+    :trim => split_at_crossings(before, runs, @originals, @tree, index)
+  }
+
   if parts.lost.is_empty() { return none }
 
   parts.drop_where(span => stroke.shape.fits_within(span, crumb_length))
@@ -248,42 +252,6 @@ fn Gesture.erase_from(edit self, index: Int, sweep: Sweep) -> Rect? {
 
   @remains[index] = parts.kept
   area
-}
-
-// Returns the part of an unbroken stretch of ink that goes with a touch.
-fn Gesture.widened(
-  self,
-  index: Int,
-  touch: Span,
-  stretch: Span,
-  edit pairs: Map<Int, Pair>,
-) -> Span {
-  match @eraser.mode {
-    :whole => stretch
-    :cut => touch
-    :trim => trimmed(touch, stretch, segment => @crossings_on(index, segment, edit pairs))
-  }
-}
-
-// Returns the positions at which one segment of a stroke is crossed. This goes by the strokes as
-// they were when the gesture began, or a swipe's result would depend on what it reached first.
-fn Gesture.crossings_on(self, index: Int, segment: Int, edit pairs: Map<Int, Pair>) -> List<F64> {
-  shape = @originals[index].shape
-
-  // A resting pen repeats one point many times. Those segments can't be crossed, and comparing each
-  // with all the others would take quadratic time.
-  (first, second) = shape.segment(segment)
-  if first.center == second.center { return [] }
-
-  near = meeting_area(shape, segment)
-  var positions = List<F64>()
-  for other in @tree.find(box => box.overlaps(near)) {
-    edit pair =
-      pairs.get_or_insert_by(other, () => Pair.new(shape, @originals[other].shape, other == index))
-    positions.append(pair.crossings_on(segment, near))
-  }
-
-  positions
 }
 
 // Returns what to draw in an area while the gesture is under way: the strokes and pieces whose
