@@ -1,36 +1,40 @@
-// Finds where other ink meets a stroke, which is where trimming stops.
+// The rules for where a stroke stops a trim of another, or of itself. Each judges one candidate.
+// Choosing the candidates, and every trick for speed, is left to ink/search.stet.
+//
+// A trim stops at a *meeting*, and there are two kinds:
+// - The center lines cross, join or part (`intersection_of`).
+// - One of the other stroke's ends rests on this one, as in a T (`rest_of`).
+//
+// But it runs past a meeting that's inside a stretch which the center lines share. That's so if any
+// of the other's segments passes both `is_in_line` and `is_in_shared_stretch`.
 import ./contacts { Contact, Spot, are_in_line, contact_at, fraction_at, intersection }
-import ./passes { own_pass, reach, resting_places }
-import ./rect { Rect, diagonal }
+import ./passes { End }
 import ./rounding { loop_slack }
-import ./shape { Shape }
+import ./shape { Disc, Shape }
 import ./spans { Span }
 import ./vec { Vec }
 
-// Returns a rectangle that any stroke overlaps if it meets one segment of this one.
-pub fn meeting_area(shape: Shape, index: Int) -> Rect {
-  shape.line_bounds(index).grown(reach(shape, 0.0))
-}
-
 // A stroke that's being trimmed, and another that's near it, which may be itself.
 pub type Pair {
-  shape: Frozen<Shape>,
-  other: Frozen<Shape>,
-  is_own: Bool,
-  precision: F64,
-  // For each of the other's ends, the pass that it's a part of, and where it rests. To find those
-  // again for each segment of a pause would take quadratic time.
-  own_passes: [Span?; 4] = [none; 4],
-  rests: [Map<Int, F64>?; 4] = [none; 4],
-  last_twin: Twin? = none,
+  pub readonly shape: Frozen<Shape>,
+  pub readonly other: Frozen<Shape>,
+  pub readonly is_own: Bool,
+  pub readonly precision: F64,
+  // The greatest width of the stroke that's trimmed, rounded up.
+  pub readonly pen_width: F64,
 }
 
-// A segment of each stroke with the same two ends, as in a copy. The step is 1 if they were drawn
-// the same way, and otherwise -1.
-data Twin { index: Int, other_index: Int, step: Int }
+// One segment's center line. Below, `segment` is one of the stroke that's trimmed, and `other` is
+// one of the other stroke.
+pub data Segment { index: Int, start: Vec, end: Vec }
+
+pub fn Segment.of(shape: Shape, index: Int) -> Segment {
+  (start, end) = shape.line(index)
+  Segment { index, start, end }
+}
 
 // A place where the two meet, as a point and as a position on each.
-data Meeting {
+pub data Meeting {
   point: Vec,
   position: F64,
   other_position: F64,
@@ -40,131 +44,53 @@ data Meeting {
 
 pub fn Pair.new(take shape: Frozen<Shape>, take other: Frozen<Shape>, is_own: Bool) -> Pair {
   precision = max(rounding.precision(shape), rounding.precision(other))
-  Pair { shape, other, is_own, precision }
+  pen_width = 2.0 * shape.greatest_radius * (1.0 + loop_slack) + precision
+  Pair { shape, other, is_own, precision, pen_width }
 }
 
-// Returns the positions at which the other stroke crosses one segment of this one, given that
-// segment's `meeting_area`.
-pub fn Pair.crossings_on(edit self, index: Int, near: Rect) -> List<F64> {
-  twin = @twin_of(index)
-  var meetings = @rests_on(index, near)
-  meetings.append(@intersections_on(index, twin))
-  if twin is some(other_index) {
-    meetings.retain(meeting => not @is_in_shared_stretch(meeting, index, other_index))
+// Returns where the center lines of two segments cross, join or part, if they do.
+pub fn Pair.intersection_of(self, segment: Segment, other: Segment) -> Meeting? {
+  if @are_adjacent(segment, other) { return none }
+  Spot { point, t, u } =
+    try intersection(segment.start, segment.end, other.start, other.end, @precision)
+  meeting = Meeting {
+    point,
+    position: F64(segment.index) + t,
+    other_position: F64(other.index) + u,
   }
 
-  if meetings.is_empty() { return [] }
-
-  // Any segment that's in line with this one may share it, even one that was skipped above.
-  (a, b) = @shape.line(index)
-  in_line = @segments_by_center_line(index, (_, _) => true).filter(other_index => {
-    (c, d) = @other.line(other_index)
-    are_in_line(a, b, c, d, @precision)
-  })
-
-  meetings.retain(meeting => {
-    not @part_near(meeting, in_line)
-      .any(other_index => @is_in_shared_stretch(meeting, index, other_index))
-  })
-
-  meetings.map(meeting => meeting.position)
+  if @is_too_small(meeting) { return none }
+  if @contact(point, segment, other) is :crossing | :joining { meeting } else { none }
 }
 
-// Returns the places where the other's center line crosses, joins or leaves one segment's.
-fn Pair.intersections_on(edit self, index: Int, twin: Int?) -> List<Meeting> {
-  // Where a pen trembled, each segment meets many of the others, and to list those meetings would
-  // take quadratic time. So skip any stretch that's too small to close a loop with this segment, or
-  // with its twin.
-  near = @segments_by_center_line(index, (box, stretch) => {
-    if diagonal(box) > @pen_width() { return true }
-    (not @is_own or @outgrows_pen(stretch.union(span_of(index))))
-      and (twin is not some(copied) or @outgrows_pen(stretch.union(span_of(copied))))
-  })
+// Whether these are one segment, or two in a row, which only meet at their joint.
+pub fn Pair.are_adjacent(self, segment: Segment, other: Segment) -> Bool {
+  @is_own and (other.index - segment.index).abs() <= 1
+}
 
-  (a, b) = @shape.line(index)
-  var meetings = List<Meeting>()
-  for other_index in near {
-    // A stroke's segment only meets the next at their joint.
-    if @is_own and (other_index - index).abs() <= 1 { continue }
-    (c, d) = @other.line(other_index)
-    if twin is none and step_between(a, b, c, d) is some(step) {
-      @last_twin = Twin { index, other_index, step }
-    }
-
-    Spot { point, t, u } = intersection(a, b, c, d, @precision) else continue
-    meeting = Meeting { point, position: F64(index) + t, other_position: F64(other_index) + u }
-    if @is_too_small(meeting) { continue }
-    if @contact(point, index, other_index) is :crossing | :joining { meetings.push(meeting) }
+// Returns where one of the other's ends rests on a segment, if it does. A stroke's own end doesn't
+// rest on the pass that it's a part of.
+pub fn Pair.rest_of(self, segment: Segment, edit end: End) -> Meeting? {
+  if @is_own and end.own_pass.start <= F64(segment.index) < end.own_pass.end { return none }
+  t = try end.fraction_on(@shape, segment.index)
+  meeting = Meeting {
+    point: segment.start.mix(segment.end, t),
+    position: F64(segment.index) + t,
+    other_position: F64(end.index),
+    own_pass: end.own_pass,
   }
 
-  meetings
+  if @is_too_small(meeting) { none } else { meeting }
 }
 
-fn span_of(index: Int) -> Span { Span { start: F64(index), end: F64(index + 1) } }
+// Returns the other's end that has one of the indexes in its `ends`.
+pub fn Pair.end_at(self, index: Int) -> End { End.new(@other, index, @end_disc(index), @shape) }
 
-// Goes on along the other stroke from the last twin, and returns the segment there if it's this
-// one's twin, and is wholly inside a shared stretch. It only affects speed.
-fn Pair.twin_of(self, index: Int) -> Int? {
-  last = try @last_twin
-  other_index = last.other_index + last.step * (index - last.index)
-  if not (0 <= other_index < @other.segment_count()) { return none }
-  ((a, b), (c, d)) = (@shape.line(index), @other.line(other_index))
-  if step_between(a, b, c, d) is none { return none }
-  if [a, b].all(end => @contact(end, index, other_index) is :sharing) { other_index } else { none }
-}
-
-fn step_between(a: Vec, b: Vec, c: Vec, d: Vec) -> Int? {
-  if a == c and b == d { 1 } else if a == d and b == c { -1 } else { none }
-}
-
-// Returns the other's segments whose center lines may meet one of this stroke's, in order. It may
-// leave out any stretch that isn't wanted.
-fn Pair.segments_by_center_line(self, index: Int, is_wanted: fn(Rect, Span) -> Bool) -> List<Int> {
-  @other.segments_by_center_line(@shape.line_bounds(index).grown(@precision), is_wanted)
-}
-
-// Given some of the other's segments in order, returns those that are too near a meeting to close a
-// loop with it.
-fn Pair.part_near(self, meeting: Meeting, segments: [Int]) -> [Int] {
-  at = meeting.other_position
-  first =
-    segments.partition_point(index => F64(index + 1) < at and @closes_loop(meeting, F64(index + 1)))
-  rest = segments[first..]
-  rest[..rest.partition_point(index => F64(index) <= at or not @closes_loop(meeting, F64(index)))]
-}
-
-// Returns the places where the other stroke's ends rest on one segment of this one.
-fn Pair.rests_on(edit self, index: Int, near: Rect) -> List<Meeting> {
-  var meetings = List<Meeting>()
-  for which in 0..@rests.size {
-    other_position = @other.ends[which]
-    if which > 0 and other_position == @other.ends[which - 1] { continue }
-
-    // An end that's on the center line has to rest there, since it isn't taken to cross it.
-    var end = @other.disc_at(other_position)
-    end.radius += @precision
-    if not end.bounds().overlaps(near) { continue }
-    pass = @own_passes[which] else own_pass(@other, other_position, @shape)
-    @own_passes[which] = pass
-    if @is_own and pass.start <= F64(index) < pass.end { continue }
-    if @rests[which] is none { @rests[which] = resting_places(@shape, end) }
-    t = @rests[which]?.get(index) else continue
-    (a, b) = @shape.line(index)
-    meeting = Meeting {
-      point: a.mix(b, t),
-      position: F64(index) + t,
-      other_position,
-      own_pass: pass,
-    }
-
-    if not @is_too_small(meeting) { meetings.push(meeting) }
-  }
-
-  meetings
-}
-
-fn Pair.contact(self, point: Vec, index: Int, other_index: Int) -> Contact {
-  contact_at(point, @shape, index, @other, other_index, @precision)
+// This is a little wider than the end's ink. An end that's on the center line has to rest there,
+// since it isn't taken to cross it.
+pub fn Pair.end_disc(self, index: Int) -> Disc {
+  disc = @other.disc(index)
+  Disc { ..disc, radius: disc.radius + @precision }
 }
 
 // Whether this is a stroke's meeting with itself that closes no real loop. A pen that jitters
@@ -173,29 +99,30 @@ fn Pair.is_too_small(self, meeting: Meeting) -> Bool {
   @is_own and not @closes_loop(meeting, meeting.position)
 }
 
+pub fn Pair.is_in_line(self, segment: Segment, other: Segment) -> Bool {
+  are_in_line(segment.start, segment.end, other.start, other.end, @precision)
+}
+
 // Whether a meeting is inside a stretch that one of the other's segments shares with this stroke.
 // That stretch's trembles and its cap are a part of it. A later part that comes back around to
-// cross it isn't.
-fn Pair.is_in_shared_stretch(self, meeting: Meeting, index: Int, other_index: Int) -> Bool {
-  (c, d) = @other.line(other_index)
-  u = fraction_at(c, d, meeting.point, @precision) else return false
-  not @closes_loop(meeting, F64(other_index) + u)
-    and @contact(meeting.point, index, other_index) is :sharing
+// cross it, or to end on it, isn't.
+pub fn Pair.is_in_shared_stretch(self, meeting: Meeting, segment: Segment, other: Segment) -> Bool {
+  u = fraction_at(other.start, other.end, meeting.point, @precision) else return false
+  not @closes_loop(meeting, F64(other.index) + u)
+    and @contact(meeting.point, segment, other) is :sharing
+}
+
+pub fn Pair.contact(self, point: Vec, segment: Segment, other: Segment) -> Contact {
+  contact_at(point, @shape, segment.index, @other, other.index, @precision)
 }
 
 // Whether the other stroke makes a real loop between one of its positions and a meeting. This goes
 // by the pen of the one that's trimmed, so that a thinner copy's trembles don't stop it.
-fn Pair.closes_loop(self, meeting: Meeting, from: F64) -> Bool {
+pub fn Pair.closes_loop(self, meeting: Meeting, from: F64) -> Bool {
   if meeting.own_pass is some(pass) and pass.start <= from <= pass.end { return false }
   span = Span { start: min(from, meeting.other_position), end: max(from, meeting.other_position) }
-
-  @other.length_of(span) > 2.0 * @pen_width() and @outgrows_pen(span)
+  @other.length_of(span) > 2.0 * @pen_width and @outgrows_pen(span)
 }
 
 // Whether the size of a span of the other stroke is more than this one's greatest width.
-fn Pair.outgrows_pen(self, span: Span) -> Bool { not @other.fits_within(span, @pen_width()) }
-
-// This is rounded up, so that a loop that's exactly at a limit is never taken to be over it.
-fn Pair.pen_width(self) -> F64 {
-  2.0 * @shape.greatest_radius * (1.0 + loop_slack) + @precision
-}
+pub fn Pair.outgrows_pen(self, span: Span) -> Bool { not @other.fits_within(span, @pen_width) }

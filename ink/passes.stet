@@ -4,14 +4,36 @@
 // just once on each pass that it touches, so a wobble in that pass isn't a place to stop.
 import ./rounding { precision, resting_margin }
 import ./shape { Disc, Shape }
-import ./spans { Span, locate }
+import ./spans { Span }
 import ./vec { Vec, fraction_nearest }
 
 // The spot on one segment that's nearest to an end, as a fraction of that segment.
 data Approach { index: Int, t: F64, distance: F64 }
 
+// One stroke's end, as it's seen from a stroke that it may rest on.
+pub type End {
+  // The index of its disc in its own stroke, and the pass of that stroke that it's a part of.
+  pub readonly index: Int,
+  pub readonly own_pass: Span,
+  disc: Disc,
+  // These are found when they're first needed.
+  places: Map<Int, F64>? = none,
+}
+
+// The disc is the ink with which the end rests.
+pub fn End.new(shape: Shape, index: Int, disc: Disc, resting_on: Shape) -> End {
+  End { index, own_pass: own_pass(shape, index, resting_on), disc }
+}
+
+// If the end rests on a segment, returns how far along it that is. The stroke has to be the one
+// that `new` was given.
+pub fn End.fraction_on(edit self, resting_on: Shape, segment: Int) -> F64? {
+  if @places is none { @places = resting_places(resting_on, @disc) }
+  @places?.get(segment)
+}
+
 // Returns the fraction at which an end rests on each segment that it does.
-pub fn resting_places(shape: Shape, end: Disc) -> Map<Int, F64> {
+fn resting_places(shape: Shape, end: Disc) -> Map<Int, F64> {
   limit = pass_limit(shape, end)
   area = Disc { ..end, radius: limit }.bounds()
   segments = shape.segments_by_ink(box => box.overlaps(area))
@@ -33,11 +55,11 @@ pub fn resting_places(shape: Shape, end: Disc) -> Map<Int, F64> {
 
 // Returns the segments of the pass that one of a stroke's own ends is a part of. The pass goes as
 // far as one by the stroke that the end would rest on.
-pub fn own_pass(shape: Shape, position: F64, resting_on: Shape) -> Span {
-  end = shape.disc_at(position)
+fn own_pass(shape: Shape, index: Int, resting_on: Shape) -> Span {
+  end = shape.disc(index)
   limit = pass_limit(resting_on, end)
-  first = shape.first_beyond(locate(position).0, -1, end.center, limit) else 0
-  last = shape.first_beyond(locate(position).0, 1, end.center, limit) else shape.segment_count()
+  first = shape.first_beyond(index, -1, end.center, limit) else 0
+  last = shape.first_beyond(index, 1, end.center, limit) else shape.segment_count()
   Span { start: F64(first), end: F64(last) }
 }
 

@@ -14,6 +14,9 @@ const run_length = 8
 // A *block* is this many segments, which share a box in its `center_line_tree`.
 const block_length = 32
 
+// A stroke has two ends, and each may have a cap that counts as an end too.
+pub const most_ends = 4
+
 // The ink at one spot on a stroke.
 pub data Disc { center: Vec, radius: F64 }
 
@@ -39,8 +42,9 @@ pub type Shape {
   center_line_tree: BoxTree,
   pub readonly bounds: Rect,
   pub readonly greatest_radius: F64,
-  // The positions of the first and last discs, and of the cap that shows at each of those ends.
-  pub readonly ends: [F64; 4],
+  // Only the first `end_count` are used. A List would cost each stroke another allocation.
+  end_indexes: [Int; most_ends],
+  end_count: Size,
 }
   claim not @discs.is_empty()
 
@@ -59,11 +63,33 @@ pub fn Shape.new(take discs: List<Disc>) -> Shape {
 
   ink_tree = BoxTree.in_order(ink_boxes(discs))
   center_line_tree = BoxTree.in_order(center_line_boxes(discs))
+  (end_indexes, end_count) = find_ends(discs, greatest_radius)
+  Shape {
+    discs,
+    distances,
+    ink_tree,
+    center_line_tree,
+    bounds,
+    greatest_radius,
+    end_indexes,
+    end_count,
+  }
+}
+
+// Returns the indexes of the ends and their caps, and how many there are, since most ends are their
+// own caps.
+fn find_ends(discs: [Disc], greatest_radius: F64) -> ([Int; most_ends], Size) {
   last = discs.size - 1
   first_cap = cap_index(discs, 0, 1, greatest_radius)
   last_cap = cap_index(discs, last, -1, greatest_radius)
-  ends = [F64(0), F64(first_cap), F64(last_cap), F64(last)]
-  Shape { discs, distances, ink_tree, center_line_tree, bounds, greatest_radius, ends }
+  var indexes = [0; most_ends], count: Size = 1
+  for index in [first_cap, last_cap, last] {
+    if index == indexes[count - 1] { continue }
+    indexes[count] = index
+    count += 1
+  }
+
+  (indexes, count)
 }
 
 // Steps inward from one end, and returns the index of the disc that shows there. A pen thins as
@@ -143,6 +169,9 @@ fn Shape.add_block_by_center_line(self, area: Rect, start: Int, edit indexes: Li
   }
 }
 
+// Returns the indexes of the first and last discs, and of the cap that shows at each of those ends.
+pub fn Shape.ends(self) -> [Int] { @end_indexes[..@end_count] }
+
 // A dot counts as one segment, from its only point to itself.
 pub fn Shape.segment_count(self) -> Int { max(@discs.size - 1, 1) }
 
@@ -160,6 +189,8 @@ pub fn Shape.line_bounds(self, index: Int) -> Rect {
   (first, second) = @segment(index)
   with_centers(spot(first.center), [second])
 }
+
+pub fn Shape.disc(self, index: Int) -> Disc { @discs[index] }
 
 pub fn Shape.center(self, index: Int) -> Vec { @discs[index].center }
 

@@ -1,7 +1,8 @@
 // Works out what goes with a touch in a trim, by looking outward from it for crossings.
 import ./box_tree { BoxTree }
-import ./crossings { Pair, meeting_area }
+import ./crossings { Pair, Segment }
 import ./rounding { position_slack }
+import ./search { Search, meeting_area }
 import ./spans { Span, Split, locate, split }
 import ./stroke { PointData, Stroke }
 
@@ -17,9 +18,10 @@ pub fn split_at_crossings<Id: Key + Copy + Owned, Data: PointData>(
   tree: BoxTree,
   index: Int,
 ) -> Split {
-  var pairs = Map<Int, Pair>()
+  // There's a search for each stroke that has come near, by its index.
+  var searches = Map<Int, Search>()
   split(spans, touches, (touch, stretch) => {
-    widened(touch, stretch, segment => crossings_on(segment, strokes, tree, index, edit pairs))
+    widened(touch, stretch, segment => crossings_on(segment, strokes, tree, index, edit searches))
   })
 }
 
@@ -49,25 +51,27 @@ fn widened(touch: Span, stretch: Span, crossings_on: fn(Int) -> List<F64>) -> Sp
 
 // Returns the positions at which one segment of the stroke at an index is crossed.
 fn crossings_on<Id: Key + Copy + Owned, Data: PointData>(
-  segment: Int,
+  segment_index: Int,
   strokes: [Stroke<Id, Data>],
   tree: BoxTree,
   index: Int,
-  edit pairs: Map<Int, Pair>,
+  edit searches: Map<Int, Search>,
 ) -> List<F64> {
   shape = strokes[index].shape
+  segment = Segment.of(shape, segment_index)
 
   // A resting pen repeats one point many times. Those segments can't be crossed, and comparing each
   // with all the others would take quadratic time.
-  (first, second) = shape.segment(segment)
-  if first.center == second.center { return [] }
+  if segment.start == segment.end { return [] }
 
-  near = meeting_area(shape, segment)
+  near = meeting_area(shape, segment_index)
   var positions = List<F64>()
   for other in tree.find(box => box.overlaps(near)) {
-    edit pair =
-      pairs.get_or_insert_by(other, () => Pair.new(shape, strokes[other].shape, other == index))
-    positions.append(pair.crossings_on(segment, near))
+    edit search = searches.get_or_insert_by(other, () => {
+      Search.new(Pair.new(shape, strokes[other].shape, other == index))
+    })
+
+    for meeting in search.crossings_on(segment, near) { positions.push(meeting.position) }
   }
 
   positions
