@@ -401,7 +401,8 @@ pub spec fn Fit.is_whole_for_each_id(
   }
 }
 
-// Whether the bottom of a page accepts this change, and the strokes above that have new ids.
+// Whether the bottom of a page accepts this change plainly, as `fits` says, and the strokes above
+// that have new ids.
 pub spec fn Change.fits_under_new_strokes(self, page: [Stroke<Id, Data>], size: Int) -> Bool {
   0 <= size <= page.size and @fits(page[..size]) and every top in page[size..] {
     not is_listed(top.id, @replacements) and every stroke in page[..size] { stroke.id != top.id }
