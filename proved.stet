@@ -133,8 +133,8 @@ pub fn fit_keeps_the_rest(change: Change<Int, Tilt>, page: Ink) -> ProofOnly<Boo
   fit = change.fit_to(page)
   var strokes = copy page
   fit.change.apply(edit strokes) catch _ { return proof_only(false) }
-  spec steps = fit.change.replacements
-  proof rest_is_kept_up_to(change, fit, steps.size, page, strokes)
+  spec replacements = fit.change.replacements
+  proof rest_is_kept_up_to(change, fit, replacements.size, page, strokes)
   proof_only(identical(rest_of(strokes, change, fit), rest_of(page, change, fit)))
 }
 
@@ -196,33 +196,35 @@ proof fn rest_is_kept_up_to(
   before: [Stroke<Int, Tilt>],
   after: [Stroke<Int, Tilt>],
 ) {
-  spec steps = fit.change.replacements
+  spec replacements = fit.change.replacements
 
-  require 0 <= done <= steps.size, all_written(steps, before, after), all_found(steps, before)
+  require 0 <= done <= replacements.size,
+    all_written(replacements, before, after),
+    all_found(replacements, before)
   require every id: Int {
-    if is_listed(id, steps) { goes_ahead(id, change, fit) }
+    if is_listed(id, replacements) { goes_ahead(id, change, fit) }
   }
 
-  claim 0 <= size_before(steps[..done]) <= before.size
-    and 0 <= size_after(steps[..done]) <= after.size
+  claim 0 <= size_before(replacements[..done]) <= before.size
+    and 0 <= size_after(replacements[..done]) <= after.size
   claim identical(
-    rest_of(after[..size_after(steps[..done])], change, fit),
-    rest_of(before[..size_before(steps[..done])], change, fit),
+    rest_of(after[..size_after(replacements[..done])], change, fit),
+    rest_of(before[..size_before(replacements[..done])], change, fit),
   )
 
   if done > 0 {
     rest_is_kept_up_to(change, fit, done - 1, before, after)
-    spec step = steps[done - 1]
-    spec from = size_before(steps[..done - 1])
-    spec start = from + step.kept_before
-    spec removed = before[start..start + step.removed.size]
+    spec replacement = replacements[done - 1]
+    spec from = size_before(replacements[..done - 1])
+    spec start = from + replacement.kept_before
+    spec removed = before[start..start + replacement.removed.size]
     prove every index, stroke in removed {
-      stroke.id == step.removed[index].id and is_listed(stroke.id, steps)
+      stroke.id == replacement.removed[index].id and is_listed(stroke.id, replacements)
     }
 
     prove rest_of(removed, change, fit).size == 0
-    prove every stroke in step.added { is_listed(stroke.id, steps) }
-    prove rest_of(step.added, change, fit).size == 0
+    prove every stroke in replacement.added { is_listed(stroke.id, replacements) }
+    prove rest_of(replacement.added, change, fit).size == 0
   }
 }
 
@@ -270,34 +272,36 @@ proof fn counts_follow(
 }
 
 proof fn counts_follow_up_to(
-  steps: [Replacement<Int, Tilt>],
+  replacements: [Replacement<Int, Tilt>],
   done: Int,
   before: [Stroke<Int, Tilt>],
   after: [Stroke<Int, Tilt>],
   id: Int,
 ) {
-  require 0 <= done <= steps.size, all_written(steps, before, after), all_found(steps, before)
+  require 0 <= done <= replacements.size,
+    all_written(replacements, before, after),
+    all_found(replacements, before)
 
-  claim 0 <= size_before(steps[..done]) <= before.size
-    and 0 <= size_after(steps[..done]) <= after.size
-  claim count_of(id, after[..size_after(steps[..done])])
-    == count_of(id, before[..size_before(steps[..done])]) + gain(id, steps[..done])
+  claim 0 <= size_before(replacements[..done]) <= before.size
+    and 0 <= size_after(replacements[..done]) <= after.size
+  claim count_of(id, after[..size_after(replacements[..done])])
+    == count_of(id, before[..size_before(replacements[..done])]) + gain(id, replacements[..done])
 
   if done > 0 {
-    counts_follow_up_to(steps, done - 1, before, after, id)
-    spec step = steps[done - 1]
-    spec start = size_before(steps[..done - 1]) + step.kept_before
-    alike_are_counted(before[start..start + step.removed.size], step.removed, id)
+    counts_follow_up_to(replacements, done - 1, before, after, id)
+    spec replacement = replacements[done - 1]
+    spec start = size_before(replacements[..done - 1]) + replacement.kept_before
+    alike_are_counted(before[start..start + replacement.removed.size], replacement.removed, id)
   }
 }
 
 proof fn kin_are_counted(
-  steps: [Replacement<Int, Tilt>],
+  replacements: [Replacement<Int, Tilt>],
   a: [Stroke<Int, Tilt>],
   b: [Stroke<Int, Tilt>],
   id: Int,
 ) {
-  require are_alike(kin_in(a, steps), kin_in(b, steps))
+  require are_alike(kin_in(a, replacements), kin_in(b, replacements))
 
-  claim if is_listed(id, steps) { count_of(id, a) == count_of(id, b) }
+  claim if is_listed(id, replacements) { count_of(id, a) == count_of(id, b) }
 }

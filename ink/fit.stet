@@ -437,7 +437,7 @@ pub spec fn gain<Id: Key + Copy + Owned, Data: PointData>(
 ) -> Int {
   claim is_listed(id, replacements) or result == 0
 
-  replacements.sum(step => step.gain(id))
+  replacements.sum(replacement => replacement.gain(id))
 }
 
 pub spec fn Replacement.gain(self, id: Id) -> Int { count_of(id, @added) - count_of(id, @removed) }

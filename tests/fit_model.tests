@@ -14,11 +14,11 @@ data Swap { id: Text, at: Int, removed: List<Line>, added: List<Line> }
 
 fn swaps_of(change: Edits) -> List<Swap> {
   var swaps = List<Swap>(), at = 0
-  for step in change.replacements {
-    at += step.kept_before
-    id = (step.removed + step.added)[0].id
-    swaps.push(Swap { id, at, removed: step.removed, added: step.added })
-    at += step.removed.size
+  for replacement in change.replacements {
+    at += replacement.kept_before
+    id = (replacement.removed + replacement.added)[0].id
+    swaps.push(Swap { id, at, removed: replacement.removed, added: replacement.added })
+    at += replacement.removed.size
   }
 
   swaps
@@ -112,9 +112,9 @@ fn move_on(edit rng: Rng, edit page: List<Line>, other_version: [Line]) {
 fn saved_and_loaded(take change: Edits) -> Edits {
   change.before.kin = reloaded(change.before.kin)
   change.after.kin = reloaded(change.after.kin)
-  for edit step in change.replacements {
-    step.removed = reloaded(step.removed)
-    step.added = reloaded(step.added)
+  for edit replacement in change.replacements {
+    replacement.removed = reloaded(replacement.removed)
+    replacement.added = reloaded(replacement.added)
   }
 
   change
@@ -224,13 +224,13 @@ test "if strokes were only drawn on top, an undo brings all back where it was" (
 // Spoils one part of a change, as a faulty save or load might.
 fn damage(edit rng: Rng, edit change: Edits) {
   stray = bar(rng.below(4), rng.below(7))
-  edit step = change.replacements[rng.below(change.replacements.size)]
+  edit replacement = change.replacements[rng.below(change.replacements.size)]
   match rng.below(9) {
-    0 => step.kept_before = rng.below(4)
-    1 => step.removed.push(stray)
-    2 => step.added.push(stray)
-    3 => _ = step.removed.pop()
-    4 => _ = step.added.pop()
+    0 => replacement.kept_before = rng.below(4)
+    1 => replacement.removed.push(stray)
+    2 => replacement.added.push(stray)
+    3 => _ = replacement.removed.pop()
+    4 => _ = replacement.added.pop()
     5 => rng.shuffle(edit change.replacements)
     6 => rng.shuffle(edit change.before.gaps)
     7 => edit_page(edit rng, edit change.before.kin, [stray])

@@ -40,8 +40,9 @@ test "a change's reverse redraws the same area, and reverses back to it" {
 
 test "a change holds only the strokes that were touched" {
   change = erase(page(), whole, across_the_top).change
-  expect change.replacements.map(step => (step.kept_before, step.removed[0].id))
-    == [(1, "b"), (1, "d")]
+  expect change.replacements.map(
+    replacement => (replacement.kept_before, replacement.removed[0].id)
+  ) == [(1, "b"), (1, "d")]
   expect change.kept_after == 1
   expect erase(page(), whole, [(500.0, 0.0)]).change.is_empty()
 }
