@@ -1,8 +1,9 @@
-// The package's laws. This file is only here for its proofs, and can't be imported.
-import ./eraser { Eraser, Erasure, Fit, PointData, Rect, Stroke, erase, erase_in_view }
+// The package's laws. This file is only here for its proofs, and can't be imported. The lemmas that
+// they use are in ink/lemmas.stet.
+import ./eraser { Eraser, Erasure, PointData, Rect, Stroke, erase, erase_in_view }
 import ./ink/change {
-  Change, Replacement, alike_are_counted, all_found, all_match, all_written, are_alike,
-  are_made_alike, count_of, gain, is_listed, kin_in, size_after, size_before,
+  Change, count_of, counts_follow, goes_ahead, ids_are_not_invented, is_listed, kin_are_counted,
+  rest_is_kept_up_to, rest_of, same_is_written_up_to,
 }
 
 // Generic code is proved for the types that it's given. This one's floats may be NaN.
@@ -163,7 +164,7 @@ pub fn fitted_undo_brings_all_back(
   prove every top in drawn {
     not is_listed(top.id, undo.replacements) and count_of(top.id, erasure.strokes) == 0
   } by {
-    ids_are_not_invented(erasure, original, top.id)
+    ids_are_not_invented(erasure.change, original, erasure.strokes, top.id)
   }
 
   prove identical(page[..erasure.strokes.size], erasure.strokes)
@@ -175,133 +176,4 @@ pub fn fitted_undo_brings_all_back(
     drawn, strokes,
   )
   proof_only(fit.skipped.is_empty() and identical(strokes, original + drawn))
-}
-
-spec fn goes_ahead(id: Int, change: Change<Int, Tilt>, fit: Fit<Int, Tilt>) -> Bool {
-  is_listed(id, change.replacements) and not fit.skips(id)
-}
-
-spec fn rest_of(
-  strokes: [Stroke<Int, Tilt>],
-  change: Change<Int, Tilt>,
-  fit: Fit<Int, Tilt>,
-) -> [Stroke<Int, Tilt>] {
-  strokes.filter(stroke => not goes_ahead(stroke.id, change, fit))
-}
-
-proof fn rest_is_kept_up_to(
-  change: Change<Int, Tilt>,
-  fit: Fit<Int, Tilt>,
-  done: Int,
-  before: [Stroke<Int, Tilt>],
-  after: [Stroke<Int, Tilt>],
-) {
-  spec replacements = fit.change.replacements
-
-  require 0 <= done <= replacements.size,
-    all_written(replacements, before, after),
-    all_found(replacements, before)
-  require every id: Int {
-    if is_listed(id, replacements) { goes_ahead(id, change, fit) }
-  }
-
-  claim 0 <= size_before(replacements[..done]) <= before.size
-    and 0 <= size_after(replacements[..done]) <= after.size
-  claim identical(
-    rest_of(after[..size_after(replacements[..done])], change, fit),
-    rest_of(before[..size_before(replacements[..done])], change, fit),
-  )
-
-  if done > 0 {
-    rest_is_kept_up_to(change, fit, done - 1, before, after)
-    spec replacement = replacements[done - 1]
-    spec from = size_before(replacements[..done - 1])
-    spec start = from + replacement.kept_before
-    spec removed = before[start..start + replacement.removed.size]
-    prove every index, stroke in removed {
-      stroke.id == replacement.removed[index].id and is_listed(stroke.id, replacements)
-    }
-
-    prove rest_of(removed, change, fit).size == 0
-    prove every stroke in replacement.added { is_listed(stroke.id, replacements) }
-    prove rest_of(replacement.added, change, fit).size == 0
-  }
-}
-
-proof fn ids_are_not_invented(erasure: Erasure<Int, Tilt>, original: [Stroke<Int, Tilt>], id: Int) {
-  require erasure.is_made_from(original), every stroke in original { stroke.id != id }
-
-  claim not is_listed(id, erasure.change.replacements) and count_of(id, erasure.strokes) == 0
-
-  counts_follow(erasure.change, original, erasure.strokes, id)
-}
-
-proof fn same_is_written_up_to(
-  made: [Replacement<Int, Tilt>],
-  listed: [Replacement<Int, Tilt>],
-  done: Int,
-  from: [Stroke<Int, Tilt>],
-  to: [Stroke<Int, Tilt>],
-  drawn: [Stroke<Int, Tilt>],
-  after: [Stroke<Int, Tilt>],
-) {
-  require 0 <= done <= listed.size, are_made_alike(made, listed)
-  require all_match(listed, from, to), all_written(made, from + drawn, after)
-
-  claim size_before(made[..done]) == size_before(listed[..done])
-  claim size_after(made[..done]) == size_after(listed[..done])
-  claim 0 <= size_after(listed[..done]) <= min(to.size, after.size)
-  claim identical(after[..size_after(listed[..done])], to[..size_after(listed[..done])])
-
-  if done > 0 {
-    same_is_written_up_to(made, listed, done - 1, from, to, drawn, after)
-  }
-}
-
-proof fn counts_follow(
-  change: Change<Int, Tilt>,
-  before: [Stroke<Int, Tilt>],
-  after: [Stroke<Int, Tilt>],
-  id: Int,
-) {
-  require change.rewrites(before, after), all_found(change.replacements, before)
-
-  claim count_of(id, after) == count_of(id, before) + gain(id, change.replacements)
-
-  counts_follow_up_to(change.replacements, change.replacements.size, before, after, id)
-}
-
-proof fn counts_follow_up_to(
-  replacements: [Replacement<Int, Tilt>],
-  done: Int,
-  before: [Stroke<Int, Tilt>],
-  after: [Stroke<Int, Tilt>],
-  id: Int,
-) {
-  require 0 <= done <= replacements.size,
-    all_written(replacements, before, after),
-    all_found(replacements, before)
-
-  claim 0 <= size_before(replacements[..done]) <= before.size
-    and 0 <= size_after(replacements[..done]) <= after.size
-  claim count_of(id, after[..size_after(replacements[..done])])
-    == count_of(id, before[..size_before(replacements[..done])]) + gain(id, replacements[..done])
-
-  if done > 0 {
-    counts_follow_up_to(replacements, done - 1, before, after, id)
-    spec replacement = replacements[done - 1]
-    spec start = size_before(replacements[..done - 1]) + replacement.kept_before
-    alike_are_counted(before[start..start + replacement.removed.size], replacement.removed, id)
-  }
-}
-
-proof fn kin_are_counted(
-  replacements: [Replacement<Int, Tilt>],
-  a: [Stroke<Int, Tilt>],
-  b: [Stroke<Int, Tilt>],
-  id: Int,
-) {
-  require are_alike(kin_in(a, replacements), kin_in(b, replacements))
-
-  claim if is_listed(id, replacements) { count_of(id, a) == count_of(id, b) }
 }

@@ -1,6 +1,6 @@
 // What one gesture did to a list of strokes, in a form that can be undone and done again. The terms
 // in its claims are defined in ink/change_terms.stet.
-part change_terms, fit, fit_lemmas
+part change_terms, fit, lemmas
 
 import ./rect { Rect }
 import ./stroke { PointData, Stroke }

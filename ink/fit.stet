@@ -376,6 +376,24 @@ pub spec fn Fit.skips(self, id: Id) -> Bool {
   any skip in @skipped { skip.id == id }
 }
 
+// Whether a change lists an id, and its fit doesn't skip that.
+pub spec fn goes_ahead<Id: Key + Copy + Owned, Data: PointData>(
+  id: Id,
+  change: Change<Id, Data>,
+  fit: Fit<Id, Data>,
+) -> Bool {
+  is_listed(id, change.replacements) and not fit.skips(id)
+}
+
+// The strokes that a fit has to leave alone.
+pub spec fn rest_of<Id: Key + Copy + Owned, Data: PointData>(
+  strokes: [Stroke<Id, Data>],
+  change: Change<Id, Data>,
+  fit: Fit<Id, Data>,
+) -> [Stroke<Id, Data>] {
+  strokes.filter(stroke => not goes_ahead(stroke.id, change, fit))
+}
+
 // Whether a fit makes no replacement but a change's own, and none for an id that it skips.
 pub spec fn Fit.is_part_of(self, change: Change<Id, Data>) -> Bool {
   (every made in @change.replacements {
