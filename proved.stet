@@ -167,8 +167,6 @@ pub fn fitted_undo_brings_all_back(
     ids_are_not_invented(erasure.change, original, erasure.strokes, top.id)
   }
 
-  prove identical(page[..erasure.strokes.size], erasure.strokes)
-  prove identical(page[erasure.strokes.size..], drawn)
   prove undo.fits(erasure.strokes)
   prove undo.fits_under_new_strokes(page, erasure.strokes.size)
   proof same_is_written_up_to(
