@@ -4,8 +4,9 @@
 There are none.
 
 ## Rules that must always hold
+README.md's "Limits" says where very large numbers or a very fine eraser are known to break these.
+
 1. A swipe erases everything along its path, however far apart its samples or a stroke's points are.
-   README.md gives the limits of that.
 2. With a view, a swipe erases along all of its path that's inside, even between two samples that are
    outside, and erases nothing while its center is outside. A view that holds all of the gesture's
    positions gives exactly the same answers as none.
@@ -31,10 +32,8 @@ Touching and cutting:
 - Touching goes by the ink, and not by the line through its points. A graze of a thick stroke's edge
   cuts through its whole width.
 - An overlap of less than about a millionth of the eraser's radius isn't a touch, so going over the
-  same path again erases nothing more. Within one gesture it can still move a cut end by a rounding
-  error, and return a small area for that.
-- An eraser that's finer than its coordinates is accepted. A radius of 1e-12 can miss a stroke of
-  width 0 at x = 1e6.
+  same path again erases nothing more, except far from the origin. Within one gesture it can still
+  move a cut end by a rounding error, and return a small area for that.
 - A cut end stops where its round cap just clears the eraser.
 - A gesture's first position erases on the spot if it's in the view, so a tap works.
 - A swipe that meets the view at just one spot, such as a corner, erases there as a tap would. One

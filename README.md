@@ -81,12 +81,6 @@ piece of 7: [(32, 0.5), (64, 1)]
   the end's width, and exactly that far counts as within. If their inks touch in a pass, a trim stops
   at the spot of that pass that's nearest to the end, or at each of several that are equally near.
   A stroke's own end doesn't rest on the pass that it's a part of.
-
-  No rule can always tell a tremble from a real turn, and this one takes any turn within that
-  distance for a tremble. So a very small 6 doesn't stop a trim, and a tight hairpin around a dot
-  only stops one on its nearer side.
-- **Ink** is taken to be straight between points, with round ends, and `width` is the width as it's
-  drawn. If you smooth or antialias it, pad the area with `area.grown(margin)`.
 - **A plain undo or redo keeps later edits to other strokes,** and accepts strokes that were saved and
   loaded again. It fails with `StaleChange`, and alters nothing, if any of these is so:
   - The list has another length than it expects, or a stroke that it would remove isn't in its place.
@@ -95,9 +89,6 @@ piece of 7: [(32, 0.5), (64, 1)]
   - It would bring back a stroke that left no pieces, and a neighbor of that place has another id
     than the gesture left there. A neighbor that shares an id with a stroke that the gesture
     changed also has to be the same piece.
-- **Coordinates, widths and the radius** can't be over 1e12 in size, since an F64 is too coarse there
-  to place a cut well. A NaN in any of those is refused too. Keep the radius over 1e-13 of your
-  largest coordinate, or the eraser can miss a stroke of width 0.
 
 To keep your own data with each point, say how to blend it, and use its type in place of `NoData`:
 
@@ -244,9 +235,54 @@ their old order:
 4. Just below its upper neighbor, if that remains.
 5. On top.
 
-**Neighbors can't settle every order.** If both have gone, or two changes bring strokes back to one
-place, those may not be in the order that they once had, even if they're pieces of one stroke. For a
-fit, "between its old neighbors" means no more than that list.
+For a fit, "between its old neighbors" means no more than that list.
+
+## Limits
+
+### Ink and numbers
+
+- **Ink is taken to be straight between its points,** with round ends, and `width` is the width as
+  it's drawn. If you smooth or antialias it, pad the area to redraw with `area.grown(margin)`.
+- **Coordinates, widths and the radius can't be over 1e12 in size,** since an F64 is too coarse there
+  to place a cut well. A NaN in any of those is refused too.
+- **Keep the radius over 1e-13 of your largest coordinate.** A finer eraser is accepted, but it can
+  miss a stroke of width 0, as a radius of 1e-12 can at x = 1e6.
+
+These three faults are known, though they only show with very large numbers:
+- On a line of 1e10 or longer, a trim can stop where nothing crosses.
+- A cut can miss, or be misplaced on, a segment of 1e12 that follows many points.
+- At 1e9 from the origin, repeating a fine cut can make a second change that can't be seen.
+
+### Answers that can surprise a user
+
+- **A closed shape's seam stops a trim,** though nobody can see it. If a line divides a square, a trim
+  of the half where the square begins and ends stops at that corner.
+- **A trim beside a crossing can take both sides of a wide stroke,** since the eraser touches its ink
+  on both. On a bar of width 20, an eraser of radius 2 does that from 10 away, and not from 13.
+- **A fine cut can take all of a short, wide stroke.** If one is 60 long and 30 wide, a tap at its
+  middle leaves two crumbs, and both go. One blot sets that limit for its whole stroke. Give a
+  `crumb_length` of 0 to keep such pieces.
+- **A very small turn is taken for a tremble,** since no rule can always tell them apart. That's any
+  turn within one pass by an end. So a very small 6 doesn't stop a trim, and a tight hairpin around a
+  dot only stops one on its nearer side.
+- **Fitted undos can change the drawing order, and report nothing.** If both of a stroke's neighbors
+  have gone, or two changes bring strokes back to one place, those may not be in the order that they
+  once had, even if they're pieces of one stroke. Erase 2 and then 3 from the page 1, 2, 3, 4. If the
+  first erasure is undone first, the page ends up as 1, 3, 2, 4.
+- **Any later cut of a stroke blocks your fitted undo of another part of it.** The fit skips that id
+  as `:edited`. If someone else's cut lands before your erasure, yours is skipped in the same way.
+
+### Slow jobs
+
+- **Trimming across many nested circles is slow.** One swipe across 1,000 circles of 200 segments took
+  about 10 s.
+- **So is dragging a trim along one long slanted segment on a full page.** Among 40,000 strokes, a
+  drag of 1,000 moves took 7 to 17 s. It's quick if the same line has many points.
+- **So is cutting along a million-point stroke.** That took 20 to 60 ms a move, nearly all of it in
+  `strokes_in`.
+- **A trim can take quadratic time where the bounds of many segments overlap.** It doesn't within a
+  pause whose size is within the pen's width, or between that and a copy with the same points.
+  Trimming along 16,000 slanted passes of shading took 1 s, and along 16,000 over one line 2 s.
 
 ## Speed
 
@@ -262,10 +298,6 @@ an undo that puts 40,000 strokes back between 40,000 others, which took about 50
 bench/pauses.stet allows 1 s for a trim past a pause of 32,000 points, whether a dot, an end or another
 pause lies near it. That took about 0.1 s. It allows 4 s where the pause is pasted in place or
 retraced, which took about 0.5 s.
-
-A trim's search for crossings can take quadratic time where the bounds of many segments overlap, except
-within a pause whose size is within the pen's width, or between that and a copy with the same points.
-Trimming along 16,000 slanted passes of shading took 1 s, and along 16,000 over one line 2 s.
 
 ## What's proved
 
