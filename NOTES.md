@@ -42,11 +42,6 @@ Touching and cutting:
 Trimming:
 - Trimming goes by the crossings that were there when the gesture began. Locked strokes make
   crossings too.
-- A stroke's own loop is a crossing only if it's longer than twice the stroke's greatest width, and
-  its size, as README.md defines that, is more than that width.
-- A stroke that comes back around to cross a shared stretch, or to end on it, stops a trim there. So
-  a real loop still stops one if it's retraced. A loop that's too small for the pen of the stroke
-  that's trimmed doesn't.
 - Center lines share a spot or a stretch only if they coincide to within rounding, which is about
   2e-15 of the two strokes' largest coordinate. A line that's traced by hand crosses as usual.
 - A stroke that turns straight back along a straight part of another, or of itself, doesn't stop a

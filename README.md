@@ -1,8 +1,11 @@
 # eraser
 
-A Stet package that sweeps a round eraser across pen strokes. It returns the pieces that survive,
-the area to redraw, and one change that undoes or redoes the whole gesture. The space between the
-eraser's samples is swept too, so a fast swipe misses nothing.
+This Stet package is the eraser for a note-taking or drawing program that stores handwriting as lines
+of points. You give it the strokes on a page and the positions of a round eraser. It returns the
+pieces that survive, the area to redraw, and one change that undoes or redoes the whole gesture. The
+space between the eraser's samples is swept too, so a fast swipe misses nothing.
+
+The eraser has three modes:
 
 | Mode | What goes when a stroke's ink is touched |
 |-|-|
@@ -10,9 +13,15 @@ eraser's samples is swept too, so a fast swipe misses nothing.
 | `:cut` | The touched part. |
 | `:trim` | That part, and the rest as far as the nearest crossing on each side, or to the stroke's end. |
 
-## Using it
+It's proved that erasing leaves locked and untouched strokes alone, and that undoing a gesture on the
+strokes that it left gives back exactly the originals. That the eraser takes the right ink is only
+tested. "What's proved" and "What's only tested", below, have the details.
 
-Add it to your program with `stet add PATH_TO_THIS_FOLDER ink/eraser`.
+## Erasing
+
+Add the package to your program with `stet add PATH_TO_THIS_FOLDER ink/eraser`. Start a gesture when
+the eraser goes down, give it each position, and finish it when the eraser is lifted. This program
+cuts a stroke in two, and then undoes that. Save it as src/main.stet, and run `stet run src/main.stet`.
 
 ```stet
 import ink/eraser { Eraser, Gesture, NoData, Point, Stroke }
@@ -51,6 +60,12 @@ piece of 7: [(32, 0.5), (64, 1)]
 1 stroke again
 ```
 
+Each piece is a stroke with its original's id, in its original's place in the list. It keeps the
+original's points, and only a new end is interpolated. Tiny leftover pieces, called *crumbs*, are
+dropped. A locked stroke is never erased.
+
+These are the calls that you'll use:
+
 | Call | What it does |
 |-|-|
 | `Stroke.new(id, points, is_locked)` | Checks the points. A stroke has `id`, `is_locked`, `points()` and `bounds()`, and is cheap to copy. |
@@ -64,31 +79,11 @@ piece of 7: [(32, 0.5), (64, 1)]
 | `change.fit_to(strokes)` | Returns a `change` that fits the page as it is now, and the ids that it `skipped`. |
 | `change.replacements` | Lists each stroke that was replaced and its pieces, for saving or syncing. To save a change itself, keep its other fields too. |
 
-- **A piece is a stroke** with its original's id, in its original's place in the list. It keeps the
-  original's points, and only a new end is interpolated.
-- **Crumbs are dropped.** Those are leftover pieces whose size is no more than half of their
-  stroke's greatest width, or than the Eraser's `crumb_length` if you give one. A stretch's *size* is
-  the diagonal of the smallest upright rectangle that holds its center line, so a pen that trembled
-  as it paused leaves no dot.
-- **A crossing** is where center lines cross, or where a stroke's end rests on the ink, as in a T.
-  Center lines that meet at just one spot only cross if one goes through to the other side of the
-  other. So a trim runs past a bend that only touches, as in a K, even if it's exactly on the line. A
-  loop whose size is no more than its stroke's greatest width isn't a crossing either.
-- **Strokes that run along each other don't cross** inside the stretch that their center lines share,
-  even at a bend. Nor does a stroke that retraces itself. A trim stops where they join or part.
-- **An end or a dot rests once on each pass.** A stroke makes one *pass* by an end for as long as its
-  center line stays within a distance of that point. The distance is the stroke's greatest width plus
-  the end's width, and exactly that far counts as within. If their inks touch in a pass, a trim stops
-  at the spot of that pass that's nearest to the end, or at each of several that are equally near.
-  A stroke's own end doesn't rest on the pass that it's a part of.
-- **A plain undo or redo keeps later edits to other strokes,** and accepts strokes that were saved and
-  loaded again. It fails with `StaleChange`, and alters nothing, if any of these is so:
-  - The list has another length than it expects, or a stroke that it would remove isn't in its place.
-  - The strokes that share an id with one that it removes or brings back aren't just those that it
-    expects, unedited and in order.
-  - It would bring back a stroke that left no pieces, and a neighbor of that place has another id
-    than the gesture left there. A neighbor that shares an id with a stroke that the gesture
-    changed also has to be the same piece.
+To see one swipe in each mode as a picture, run this in the package's folder:
+
+    stet build demo/main.stet -o tmp/demo && tmp/demo > tmp/demo.svg
+
+## Keeping your own data
 
 To keep your own data with each point, say how to blend it, and use its type in place of `NoData`:
 
@@ -121,10 +116,6 @@ Or give the trait's one method, `is_same(self, other: Self) -> Bool`, in those b
 from another package, declare a `distinct` type over it, and give that the method. If your data is
 generic, its type parameters need `Same` too.
 
-demo/main.stet draws one swipe in each mode:
-
-    stet build demo/main.stet -o tmp/demo && tmp/demo > tmp/demo.svg
-
 ## Off the canvas
 
 If you keep getting the pen's positions when it's dragged off the canvas, give the eraser a *view*.
@@ -156,15 +147,13 @@ fn main() {
 - **Ink outside the view can still go.** While its center is inside, the eraser works as usual, with
   its whole disc. A whole stroke or a trim may run out of the view, and so may the area to redraw. A
   crossing out there still stops a trim.
-- **A view may have no width or no height.** It's refused with `InvalidView` if a minimum is over its
-  maximum, or if a number is NaN or over 1e12 in size. A bad radius or `crumb_length` is refused
-  first, with `InvalidEraser`. A position that's NaN or over 1e12 in size is refused as usual.
 
 ## On a shared page
 
-One new stroke makes a plain undo stale. So if others can edit the page, *fit* each change to it
-first, whether it's an erasure, a redo or the reverse that undoes one. A fit alters nothing and never
-fails. It returns an ordinary change, which you can apply, undo, save or fit again.
+A plain undo or redo fails with `StaleChange` if the page has moved on too far, and one new stroke is
+enough for that. So if others can edit the page, *fit* each change to it first, whether it's an
+erasure, a redo or the reverse that undoes one. A fit alters nothing and never fails. It returns an
+ordinary change, which you can apply, undo, save or fit again, and the ids that it had to skip.
 
 **The fitted change belongs on your undo stack,** and not the original, since it's what was done.
 
@@ -207,6 +196,54 @@ the page is [1, 3]
 the page is [1, 2, 3, 9]
 ```
 
+## The exact rules
+
+You don't need these to get started. NOTES.md has the rules that must always hold, and a few finer
+points.
+
+### Crumbs
+
+A crumb is a leftover piece whose size is no more than half of its stroke's greatest width, or than
+the Eraser's `crumb_length` if you give one. A stretch's *size* is the diagonal of the smallest upright
+rectangle that holds its center line, so a pen that trembled as it paused leaves no dot.
+
+### Where a trim stops
+
+- **A crossing is where center lines cross,** or where a stroke's end rests on the ink, as in a T.
+  Center lines that meet at just one spot only cross if one goes through to the other side of the
+  other. So a trim runs past a bend that only touches, as in a K, even if it's exactly on the line.
+- **A stroke's own loop is a crossing only if it's large enough.** It has to be longer than twice the
+  stroke's greatest width, and its size has to be more than that width.
+- **Strokes that run along each other don't cross** inside the stretch that their center lines share,
+  even at a bend. Nor does a stroke that retraces itself. A trim stops where they join or part.
+- **A stroke that comes back around to cross a shared stretch, or to end on it, stops a trim there.**
+  So a real loop still stops one if it's retraced. A loop that's too small for the pen of the stroke
+  that's trimmed doesn't.
+- **An end or a dot rests once on each pass.** A stroke makes one *pass* by an end for as long as its
+  center line stays within a distance of that point. The distance is the stroke's greatest width plus
+  the end's width, and exactly that far counts as within. If their inks touch in a pass, a trim stops
+  at the spot of that pass that's nearest to the end, or at each of several that are equally near.
+  A stroke's own end doesn't rest on the pass that it's a part of.
+
+### Which views are refused
+
+A view may have no width or no height. It's refused with `InvalidView` if a minimum is over its
+maximum, or if a number is NaN or over 1e12 in size. A bad radius or `crumb_length` is refused first,
+with `InvalidEraser`. A position that's NaN or over 1e12 in size is refused as usual.
+
+### When a change is stale
+
+A plain undo or redo keeps later edits to other strokes, and accepts strokes that were saved and
+loaded again. It fails with `StaleChange`, and alters nothing, if any of these is so:
+- The list has another length than it expects, or a stroke that it would remove isn't in its place.
+- The strokes that share an id with one that it removes or brings back aren't just those that it
+  expects, unedited and in order.
+- It would bring back a stroke that left no pieces, and a neighbor of that place has another id
+  than the gesture left there. A neighbor that shares an id with a stroke that the gesture
+  changed also has to be the same piece.
+
+### What a fit does
+
 A fitted change has the original's `redraw` area, or none if it changes nothing. It erases nothing
 anew, so a stroke that has arrived since stays, even in the eraser's path.
 
@@ -234,8 +271,6 @@ their old order:
 3. Just above its lower neighbor, if that remains.
 4. Just below its upper neighbor, if that remains.
 5. On top.
-
-For a fit, "between its old neighbors" means no more than that list.
 
 ## Limits
 
@@ -288,16 +323,20 @@ These three faults are known, though they only show with very large numbers:
 
 bench/main.stet times pages of a million points. With 40,000 strokes, starting or finishing a gesture
 took about 1 ms, an average small move 0.01 ms, and a swipe across the page 2 to 9 ms. With all the
-points in one stroke, an average move took 8 ms and a swipe 100 ms in the slowest mode. The times for
-moves include fetching the pieces to draw.
+points in one stroke, an average move took about 10 ms and a swipe 100 ms in the slowest mode. The
+times for moves include fetching the pieces to draw.
 
-bench/deadlines.stet checks that two jobs take under 0.1 s. A trim past a pause of 4,000 points took
-about 1 ms, and an undo that brings back 40,000 strokes about 5 ms. It allows 0.25 s to fit and apply
-an undo that puts 40,000 strokes back between 40,000 others, which took about 50 ms.
+The tests also hold these jobs to a deadline, by bench/deadlines.stet and bench/pauses.stet:
 
-bench/pauses.stet allows 1 s for a trim past a pause of 32,000 points, whether a dot, an end or another
-pause lies near it. That took about 0.1 s. It allows 4 s where the pause is pasted in place or
-retraced, which took about 0.5 s.
+| Job | Deadline | It took about |
+|-|-|-|
+| An undo that brings back 40,000 strokes | 0.1 s | 5 ms |
+| A fitted undo that puts 40,000 strokes back between 40,000 others | 0.25 s | 50 ms |
+| A trim past a pause of 4,000 points | 0.1 s | 1 ms |
+| A trim past a pause of 32,000 points, with a dot, an end or another pause near it | 1 s | 0.1 s |
+| The same, where the pause is pasted in place or retraced | 4 s | 0.5 s |
+| A trim past one point that's repeated 100,000 times | 1 s | 2 ms |
+| A swipe in any mode over a pause of 100,000 points | 1 s | 3 to 10 ms |
 
 ## What's proved
 
@@ -322,9 +361,9 @@ Erasing:
 A plain undo or redo:
 - **A gesture's change is accepted by the strokes that it was made for.** Applying it gives exactly
   the survivors, undoing it gives exactly the originals, and redoing it gives the survivors again.
-- **An undo or a redo overwrites no later work.** It's refused in just the cases that "Using it" lists
-  for `StaleChange`, and then alters nothing. A stroke counts as edited if its id, lock or points
-  differ. Every stroke that the change doesn't replace stays as it is, in order.
+- **An undo or a redo overwrites no later work.** It's refused in just the cases that "When a change is
+  stale" lists, and then alters nothing. A stroke counts as edited if its id, lock or points differ.
+  Every stroke that the change doesn't replace stays as it is, in order.
 - **An undo leaves each id with the right number of strokes,** whatever the page has become. If it's
   accepted, an id that the gesture changed has as many as before the gesture. Any other keeps its
   number.
@@ -366,9 +405,24 @@ Fitting:
   proof only counts each id's strokes.
 - That an area is no larger than it has to be, and what `strokes_in` returns for one.
 
-Those have examples, and are compared on random pages with a slow model that shares no geometry with
-the package (model, lattice, redraw, crumbs, history, fit_model and view_model, in tests/). Random
-trims also check that a trembling line goes wholly, and that it makes no difference to reverse a
-stroke or paste it in place. The comparison of other kinds of point data, such as lists, maps and
-variants, is only tested too. test/hidden_data.sh checks that data with private fields doesn't compile
-without its line.
+Those have examples, and are compared on random pages with slow models that share no geometry with
+the package. Random trims also check that a trembling line goes wholly, that it makes no difference to
+reverse a stroke or paste it in place, and that the quick search for crossings finds just what the
+rules do. The comparison of other kinds of point data, such as lists, maps and variants, is only tested
+too. test/hidden_data.sh checks that data with private fields doesn't compile without its line.
+
+## Working on the package
+
+To check a change, run `stet prove --thorough`, and then `stet test --thorough --scripts`.
+
+| To find | Look in |
+|-|-|
+| What callers can use | eraser.stet |
+| How a gesture erases | ink/gesture.stet, then ink/sweep.stet, ink/view.stet and ink/spans.stet |
+| The rules for where a trim stops | ink/trim.stet, then ink/crossings.stet, ink/contacts.stet and ink/passes.stet |
+| The tricks that make a trim fast | ink/search.stet |
+| Which allowance for rounding to use | ink/rounding.stet |
+| How a change is undone or fitted | ink/change.stet and ink/fit.stet |
+| The laws about changes, and their terms | proved.stet and ink/change_terms.stet |
+| The tests of trimming, by topic | tests/trim/ |
+| The tests' shared helpers | drawing, erasers, bars, rows, scenes and model, in tests/ |
